@@ -1,0 +1,53 @@
+// Checks the names in the tables and in a study. Names are compared exactly, so a misspelled one
+// could cut a chain of links or skip a form. Each has to be declared before it's used.
+import unicode
+
+// The things that have names.
+pub table Kind  | noun: Str {
+  field         | "field"
+  activity_kind | "kind of activity"
+  population    | "population"
+  feature       | "feature"
+  category      | "category"
+  form          | "form"
+  team          | "team"
+  code          | "code"
+  group         | "group"
+  file          | "file"
+  activity      | "activity"
+}
+
+pub type NameError =
+  | blank(Kind)
+  | look_alike(Kind, first: Text, second: Text)
+  | unknown(Kind, name: Text, used_by: Text)
+
+pub NameError is Shown {
+  fn text(self) -> Text {
+    match self {
+      :blank(kind) => "the name of one {kind.noun} is blank"
+      :look_alike(kind, first, second) =>
+        "\"{first}\" and \"{second}\" look like the same {kind.noun}, so spell it one way"
+      :unknown(kind, name, used_by) => "{used_by}: \"{name}\" isn't a declared {kind.noun}"
+    }
+  }
+}
+
+// Refuses a blank name, and two that differ only in case or in the spaces around them.
+pub fn check_declared(kind: Kind, names: [Text]) {
+  var spellings = Map<Text, Text>()
+  for name in names {
+    key = unicode.name_key(name)
+    if key.is_empty() { fail NameError.blank(kind) }
+    if spellings.put(key, name) is some(first) { fail NameError.look_alike(kind, first, name) }
+  }
+}
+
+pub fn check_used(kind: Kind, used: Set<Text>, used_by: Str, is_declared: fn(Str) -> Bool) {
+  for name in used {
+    if not is_declared(name) { fail NameError.unknown(kind, name, used_by) }
+  }
+}
+
+// Says which thing a message is about, as in `file "answers"`.
+pub fn Kind.label(self, name: Str) -> Text { "{@noun} \"{name}\"" }

@@ -1,0 +1,105 @@
+// The institution's tables: the words that a study may use, the exemption categories, and when each
+// consent form is required.
+import json { Json }
+import ./names { Kind }
+
+// How much review is needed. A higher rank is more.
+pub table Level | rank: Int {
+  exempt        | 0
+  limited       | 1
+  full          | 2
+}
+
+// The most that any one team can learn about a named person. A higher rank is more.
+pub table Exposure       | rank: Int | description: Str {
+  deidentified           | 0         | "de-identified"
+  identifiable           | 1         | "identifiable"
+  sensitive_identifiable | 2         | "sensitive and identifiable"
+}
+
+pub type SomeNames = Set<Text> where not it.is_empty(), "needs at least one name"
+
+// A field can be in several classes, and each of them applies.
+pub data Fields {
+  identifying: Set<Text>,  // Names a person, as a name or an e-mail address does.
+  linking: Set<Text>,      // Joins files as a code does, such as a device's id.
+  sensitive: Set<Text>,    // Could harm someone if it were tied to their name.
+  ordinary: Set<Text>,
+}
+
+// An activity that meets all of a category's conditions needs only that category's level. The lists
+// say what's allowed, so a population or a feature that's added later isn't let off by accident.
+pub data Category {
+  level: Level,
+  activity_kinds: Set<Text>,
+  populations: Set<Text>,
+  features: Set<Text>,
+  max_exposure: Exposure,
+} where level is not :full, "a category's level has to be exempt or limited"
+
+// One situation that calls for a form. All of its conditions have to hold, and a list is met by any
+// one of its names. An empty list would switch the form off, so it's refused.
+pub data Trigger {
+  populations: SomeNames? = none,
+  activity_kinds: SomeNames? = none,
+  features: SomeNames? = none,
+  min_exposure: Exposure = :deidentified,
+  min_level: Level = :exempt,
+  max_level: Level = :full,
+} where min_level.rank <= max_level.rank, "min_level is above max_level"
+
+pub type Triggers = List<Trigger> where not it.is_empty(), "needs at least one trigger"
+
+pub data Tables {
+  fields: Fields,
+  activity_kinds: Set<Text>,
+  populations: Set<Text>,
+  features: Set<Text>,
+  categories: Map<Text, Category>,
+  forms: Map<Text, Triggers>,
+}
+
+pub Tables is Json
+
+pub fn Fields.has(self, field: Str) -> Bool {
+  @identifying.has(field) or @linking.has(field) or @sensitive.has(field) or @ordinary.has(field)
+}
+
+// Refuses tables in which a name is blank, is declared in two spellings or isn't declared.
+pub fn Tables.check(self) {
+  fields = @fields.identifying.union(@fields.linking).union(@fields.sensitive)
+  names.check_declared(:field, fields.union(@fields.ordinary).keys())
+  names.check_declared(:activity_kind, @activity_kinds.keys())
+  names.check_declared(:population, @populations.keys())
+  names.check_declared(:feature, @features.keys())
+  names.check_declared(:category, @categories.keys())
+  names.check_declared(:form, @forms.keys())
+
+  for name, category in @categories {
+    user = Kind.category.label(name)
+    @check_kinds(category.activity_kinds, user)
+    @check_populations(category.populations, user)
+    @check_features(category.features, user)
+  }
+
+  for name, triggers in @forms {
+    user = Kind.form.label(name)
+    for trigger in triggers {
+      if trigger.activity_kinds is some(kinds) { @check_kinds(kinds, user) }
+      if trigger.populations is some(populations) { @check_populations(populations, user) }
+      if trigger.features is some(features) { @check_features(features, user) }
+    }
+  }
+}
+
+pub fn Tables.check_kinds(self, used: Set<Text>, used_by: Str) {
+  names.check_used(:activity_kind, used, used_by, name => @activity_kinds.has(name))
+}
+
+pub fn Tables.check_populations(self, used: Set<Text>, used_by: Str) {
+  names.check_used(:population, used, used_by, name => @populations.has(name))
+}
+
+pub fn Tables.check_features(self, used: Set<Text>, used_by: Str) {
+  names.check_used(:feature, used, used_by, name => @features.has(name))
+}

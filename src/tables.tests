@@ -1,0 +1,44 @@
+import ./samples
+
+// Returns why the example tables are refused once `from` has been replaced by `to`.
+fn refusal(from: Str, to: Str) -> Text {
+  json.decode_strict<Tables>(samples.tables_json.replace(from, to)).check() catch e { return "{e}" }
+
+  "accepted"
+}
+
+test "the example tables are accepted" { samples.tables().check() }
+
+test "a category can only use declared names" {
+  expect refusal(`["classroom_test"]`, `["exam"]`)
+    == `category "classroom research": "exam" isn't a declared kind of activity`
+  expect refusal(`["adults", "children"]`, `["adults", "kids"]`)
+    == `category "classroom research": "kids" isn't a declared population`
+  expect refusal(`"features": []`, `"features": ["lying"]`)
+    == `category "classroom research": "lying" isn't a declared feature`
+}
+
+test "a form can only use declared names" {
+  expect refusal(`["children"]`, `["kids"]`)
+    == `form "parental permission": "kids" isn't a declared population`
+  expect refusal(`["deception"]`, `["lying"]`)
+    == `form "debriefing": "lying" isn't a declared feature`
+  expect refusal(`["records_review"], "min`, `["records"], "min`)
+    == `form "data authorization": "records" isn't a declared kind of activity`
+}
+
+test "a name can't be blank, or have two spellings" {
+  expect refusal(`"debriefing"`, `" "`) == "the name of one form is blank"
+  expect refusal(`"debriefing"`, `"Assent "`)
+    == `"assent" and "Assent " look like the same form, so spell it one way`
+  expect refusal(`"age_band"`, `"Email"`)
+    == `"email" and "Email" look like the same field, so spell it one way`
+  expect refusal(`"debriefing"`, `"assent"`).contains("appears twice")
+}
+
+test "a row that could never apply is refused" {
+  expect refusal(`"level": "limited"`, `"level": "full"`).contains("has to be exempt or limited")
+  expect refusal(`["children"]`, `[]`).contains("needs at least one name")
+  expect refusal(`[{"max_level": "exempt"}]`, `[]`).contains("needs at least one trigger")
+  expect refusal(`"max_level"`, `"min_level": "full", "max_level"`).contains("is above max_level")
+}

@@ -65,10 +65,13 @@ pub fn Fields.has(self, field: Str) -> Bool {
   @identifying.has(field) or @linking.has(field) or @sensitive.has(field) or @ordinary.has(field)
 }
 
+pub fn Fields.all(self) -> Set<Text> {
+  @identifying.union(@linking).union(@sensitive).union(@ordinary)
+}
+
 // Refuses tables in which a name is blank, is declared in two spellings or isn't declared.
 pub fn Tables.check(self) {
-  fields = @fields.identifying.union(@fields.linking).union(@fields.sensitive)
-  names.check_declared(:field, fields.union(@fields.ordinary).keys())
+  names.check_declared(:field, @fields.all().keys())
   names.check_declared(:activity_kind, @activity_kinds.keys())
   names.check_declared(:population, @populations.keys())
   names.check_declared(:feature, @features.keys())

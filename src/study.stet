@@ -1,0 +1,128 @@
+// A planned study, as its researchers describe it. No part has a default, since leaving one out
+// could lower the level unnoticed.
+import json { Json }
+import unicode
+import ./names { Kind }
+import ./tables { Fields, SomeNames, Tables }
+
+pub data Group { populations: SomeNames }
+
+pub data File {
+  fields: Set<Text>,
+  codes: Set<Text>,    // Two files that have the same code can be joined, row by row.
+  holders: SomeNames,  // The teams that can read it.
+}
+
+pub data Activity {
+  kind: Text,
+  groups: SomeNames,
+  features: Set<Text>,
+  files: Set<Text>,  // Every file that has data from this activity.
+}
+
+pub data Study {
+  title: Text,
+  teams: Set<Text>,
+  codes: Set<Text>,
+  groups: Map<Text, Group>,
+  files: Map<Text, File>,
+  activities: Map<Text, Activity>,
+}
+
+pub Study is Json
+
+pub type StudyError =
+  | no_activities
+  | code_is_a_field(Text)
+  | unused_group(Text)
+  | unreviewed_file(Text)
+
+pub StudyError is Shown {
+  fn text(self) -> Text {
+    match self {
+      :no_activities => "the study has no activities"
+      :code_is_a_field(code) => "code \"{code}\" is a field in the tables, so list it as a field"
+      :unused_group(group) => "group \"{group}\" takes part in no activity"
+      :unreviewed_file(file) => "file \"{file}\" has answers, but no activity lists it"
+    }
+  }
+}
+
+pub fn File.has_names(self, fields: Fields) -> Bool { @fields.has_any(fields.identifying) }
+
+pub fn File.is_sensitive(self, fields: Fields) -> Bool { @fields.has_any(fields.sensitive) }
+
+// A file with no answers only has names and codes, as a key or a contact list does.
+pub fn File.has_answers(self, fields: Fields) -> Bool {
+  @is_sensitive(fields) or @fields.has_any(fields.ordinary)
+}
+
+// Refuses a description that could be given too low a level because of a slip in it.
+pub fn Study.check(self, tables: Tables) {
+  if @activities.is_empty() { fail StudyError.no_activities }
+  @check_declarations(tables)
+  @check_references(tables)
+  @check_all_are_reviewed(tables.fields)
+}
+
+fn Study.check_declarations(self, tables: Tables) {
+  names.check_declared(:team, @teams.keys())
+  names.check_declared(:code, @codes.keys())
+  names.check_declared(:group, @groups.keys())
+  names.check_declared(:file, @files.keys())
+  names.check_declared(:activity, @activities.keys())
+
+  // A code such as "email" would hide that a file names people.
+  field_keys = Set.of(tables.fields.all().map(field => unicode.name_key(field)))
+  for code in @codes {
+    if field_keys.has(unicode.name_key(code)) { fail StudyError.code_is_a_field(code) }
+  }
+}
+
+fn Study.check_references(self, tables: Tables) {
+  for name, group in @groups {
+    tables.check_populations(group.populations, Kind.group.label(name))
+  }
+
+  for name, file in @files {
+    user = Kind.file.label(name)
+    names.check_used(:field, file.fields, user, field => tables.fields.has(field))
+    names.check_used(:code, file.codes, user, code => @codes.has(code))
+    names.check_used(:team, file.holders, user, team => @teams.has(team))
+  }
+
+  for name, activity in @activities {
+    user = Kind.activity.label(name)
+    tables.check_kinds(Set.of([activity.kind]), user)
+    tables.check_features(activity.features, user)
+    names.check_used(:group, activity.groups, user, group => @groups.has(group))
+    names.check_used(:file, activity.files, user, file => @files.has(file))
+  }
+}
+
+// Only activities are given a level, so people or answers that belong to none would escape review.
+fn Study.check_all_are_reviewed(self, fields: Fields) {
+  used_groups = @used_groups()
+  for name, _ in @groups {
+    if not used_groups.has(name) { fail StudyError.unused_group(name) }
+  }
+
+  used_files = @used_files()
+  for name, file in @files {
+    if file.has_answers(fields) and not used_files.has(name) {
+      fail StudyError.unreviewed_file(name)
+    }
+  }
+}
+
+pub fn Study.used_groups(self) -> Set<Text> {
+  var used = Set<Text>()
+  for _, activity in @activities { used.add_all(activity.groups) }
+  used
+}
+
+pub fn Study.used_files(self) -> Set<Text> {
+  var used = Set<Text>()
+  for _, activity in @activities { used.add_all(activity.files) }
+  used
+}

@@ -1,0 +1,58 @@
+import ./model
+import ./samples
+import ./worlds { FileSketch, Team }
+
+fn route_in(files: Map<Text, File>, team: Str, file: Str) -> List<Join>? {
+  route(trace_links(samples.tables().fields, files), Holding { team, file })
+}
+
+test "a team reaches names through a linking field and then a code" {
+  expect route_in(samples.study().files, "sleep lab", "diary entries") is some(joins)
+    and joins == [
+      Join { key: "device_id", file: "device log" },
+      Join { key: "participant_id", file: "roster" },
+    ]
+}
+
+test "a file with names needs no join" {
+  expect route_in(samples.study().files, "sleep lab", "roster") is some([])
+}
+
+test "a team can't use a file that it doesn't hold" {
+  var files = samples.study().files
+  expect route_in(files, "statistics unit", "diary entries") is none
+  files["device log"].holders = worlds.some_names(["statistics unit"])
+  expect route_in(files, each("sleep lab", "statistics unit"), "diary entries") is none
+}
+
+test "an ordinary field that two files share doesn't join them" {
+  var files = samples.study().files
+  files["roster"].fields.add("age_band")
+  files["roster"].holders = worlds.some_names(["statistics unit"])
+  expect route_in(files, "statistics unit", "test results") is none
+}
+
+test "a long chain is followed, even if it's declared from the far end" {
+  var files = Map<Text, File>()
+  for at in reverse 0..=1000 {
+    files["f{at}"] = File {
+      fields: Set.of([if at == 0 { Text("name") } else { Text("opinions") }]),
+      codes: Set.of(["c{at}", "c{at + 1}"]),
+      holders: worlds.some_names(["lab"]),
+    }
+  }
+
+  expect route_in(files, "lab", "f1000")?.size == 1000
+}
+
+test "agrees with merging each team's files" (sketches: List<FileSketch>) {
+  fields = samples.tables().fields
+  files = worlds.files(sketches.first_items(8))
+  links = trace_links(fields, files)
+  for team in Team.all {
+    for file, _ in files {
+      is_linked = route(links, Holding { team: team.name, file }) is not none
+      expect is_linked == model.can_name(fields, files, team.name, file)
+    }
+  }
+}

@@ -2,6 +2,8 @@
 import ./study { File }
 import ./tables { Fields }
 
+part proofs/linkage
+
 // One team's copy of one file.
 pub data Holding { team: Text, file: Text }
 
@@ -12,35 +14,232 @@ pub type Link = has_names | joined(key: Text, nearer: Text, joins: Size)
 // The holdings that their teams can join to names.
 pub type Links = Map<Holding, Link>
 
-// Searches outward from the files that have names, so each link leads to them by the fewest joins.
-pub fn trace_links(fields: Fields, files: Map<Text, File>) -> Links {
-  var links = Links(), queue = List<Holding>()
-  for name, file in files {
-    if not file.has_names(fields) { continue }
-    for team in file.holders {
-      links[Holding { team, file: name }] = :has_names
-      queue.push(Holding { team, file: name })
+// The rule: a team can join a file to names if some number of joins gets it there.
+pub spec fn can_join(fields: Fields, files: Map<Text, File>, team: Text, name: Text) -> Bool {
+  any limit: JoinLimit { joins_within(fields, files, team, name, limit.joins) }
+}
+
+pub spec data JoinLimit { joins: Int }
+
+pub spec fn joins_within(
+  fields: Fields,
+  files: Map<Text, File>,
+  team: Text,
+  name: Text,
+  joins: Int,
+) -> Bool {
+  decreases max(joins, 0)
+
+  if not holds(files, team, name) { return false }
+  if names_people(fields, files, name) { return true }
+  joins > 0 and any other: Text {
+    any key: Text {
+      has_key(fields, files, name, key)
+        and has_key(fields, files, other, key)
+        and joins_within(fields, files, team, other, joins - 1)
     }
   }
+}
 
-  // A key is taken out once it's been followed, so a code that many files share is followed once.
+pub spec fn holds(files: Map<Text, File>, team: Text, name: Text) -> Bool {
+  files.get(name) is some(file) and file.holders.has(team)
+}
+
+pub spec fn names_people(fields: Fields, files: Map<Text, File>, name: Text) -> Bool {
+  files.get(name) is some(file) and any field in file.fields { fields.identifying.has(field) }
+}
+
+pub spec fn has_key(fields: Fields, files: Map<Text, File>, name: Text, key: Text) -> Bool {
+  files.get(name) is some(file)
+    and (file.codes.has(key) or (file.fields.has(key) and fields.linking.has(key)))
+}
+
+// Searches outward from the files that have names, so each link leads to them by the fewest joins.
+pub fn trace_links(fields: Fields, files: Map<Text, File>) -> Links {
+  claim every holding: Holding {
+    result.has(holding) == can_join(fields, files, holding.team, holding.file)
+  }
+
+  var links = links_of_named_files(fields, files)
   var unfollowed = files_by_key(fields, files), next = 0
-  while next < queue.size {
-    Holding { team, file: nearer } = copy queue[next]
-    joins = links[queue[next]].joins() + 1
-    for key in keys(fields, files[nearer]) {
-      for name in unfollowed.swap_remove((team, key)) else [] {
-        holding = Holding { team, file: name }
-        if links.has(holding) { continue }
-        links[holding] = :joined(key, nearer, joins)
-        queue.push(holding)
-      }
-    }
 
+  // The links are kept in the order that they were found, so they serve as the search's queue.
+  while next < links.size {
+    invariant 0 <= next <= links.size
+    invariant has_named_files(fields, files, links) and is_sound(fields, files, links)
+    invariant lists_only_keyed_files(fields, files, unfollowed)
+    invariant misses_no_keyed_file(fields, files, unfollowed, links)
+    invariant every at in 0..next { is_followed(fields, files, unfollowed, links.key_at(at)) }
+
+    holding = copy links.key_at(next)
+    follow_keys(fields, files, holding, edit unfollowed, edit links)
     next += 1
   }
 
+  proof closed_when_all_are_followed(fields, files, unfollowed, links)
+  proof exact_when_closed_and_sound(fields, files, links)
   links
+}
+
+fn links_of_named_files(fields: Fields, files: Map<Text, File>) -> Links {
+  claim has_named_files(fields, files, result) and is_sound(fields, files, result)
+
+  var links = Links()
+  for name, file in files {
+    invariant is_sound(fields, files, links)
+    invariant every holding: Holding {
+      if holds(files, holding.team, holding.file) and names_people(fields, files, holding.file) {
+        _rest.has(holding.file) or links.has(holding)
+      }
+    }
+
+    if not file.has_names(fields) { continue }
+    spec before = links
+    for team in file.holders {
+      invariant is_sound(fields, files, links)
+      invariant every holding: Holding {
+        if before.has(holding) { links.has(holding) }
+      }
+
+      invariant every holder in file.holders {
+        _rest.has(holder) or links.has(Holding { team: holder, file: name })
+      }
+
+      links[Holding { team, file: name }] = :has_names
+    }
+  }
+
+  links
+}
+
+// For each team and key, the files that the team holds with that key.
+type KeyIndex = Map<(Text, Text), Set<Text>>
+
+fn files_by_key(fields: Fields, files: Map<Text, File>) -> KeyIndex {
+  claim lists_only_keyed_files(fields, files, result)
+  claim every team: Text, key: Text, name: Text {
+    if holds(files, team, name) and has_key(fields, files, name, key) {
+      lists(result, team, key, name)
+    }
+  }
+
+  var index = KeyIndex()
+  for name, file in files {
+    invariant every team: Text, key: Text, other: Text {
+      lists(index, team, key, other)
+        == (holds(files, team, other)
+          and has_key(fields, files, other, key)
+          and not _rest.has(other))
+    }
+
+    add_to_index(edit index, name, file.holders, keys(fields, file))
+  }
+
+  index
+}
+
+fn add_to_index(edit index: KeyIndex, name: Text, teams: Set<Text>, file_keys: Set<Text>) {
+  claim every t: Text, k: Text, n: Text {
+    lists(index, t, k, n)
+      == (lists(old index, t, k, n) or (n == name and teams.has(t) and file_keys.has(k)))
+  }
+
+  for team in teams {
+    invariant every t: Text, k: Text, n: Text {
+      lists(index, t, k, n)
+        == (lists(old index, t, k, n)
+          or (n == name and teams.has(t) and not _rest.has(t) and file_keys.has(k)))
+    }
+
+    spec before = index
+    for key in file_keys {
+      invariant every t: Text, k: Text, n: Text {
+        lists(index, t, k, n)
+          == (lists(before, t, k, n)
+            or (n == name and t == team and file_keys.has(k) and not _rest.has(k)))
+      }
+
+      index.get_or_insert((team, key), Set()).add(name)
+    }
+  }
+}
+
+// Links each file that shares a key with a linked holding. A key is taken out of the index as it's
+// followed, so a code that many files share is followed only once.
+fn follow_keys(
+  fields: Fields,
+  files: Map<Text, File>,
+  from: Holding,
+  edit unfollowed: KeyIndex,
+  edit links: Links,
+) {
+  proved require links.has(from) and is_sound(fields, files, links)
+  proved require lists_only_keyed_files(fields, files, unfollowed)
+  proved require misses_no_keyed_file(fields, files, unfollowed, links)
+
+  claim is_sound(fields, files, links) and extends(links, old links)
+  claim lists_only_keyed_files(fields, files, unfollowed)
+  claim misses_no_keyed_file(fields, files, unfollowed, links)
+  claim is_followed(fields, files, unfollowed, from)
+  claim every pair: (Text, Text) {
+    if unfollowed.has(pair) { (old unfollowed).has(pair) }
+  }
+
+  joins = links[from].joins() + 1
+  file_keys = keys(fields, files[from.file])
+  for key in file_keys {
+    invariant is_sound(fields, files, links) and extends(links, old links)
+    invariant lists_only_keyed_files(fields, files, unfollowed)
+    invariant misses_no_keyed_file(fields, files, unfollowed, links)
+    invariant every pair: (Text, Text) {
+      if unfollowed.has(pair) { (old unfollowed).has(pair) }
+    }
+
+    invariant every other: Text {
+      if has_key(fields, files, from.file, other) {
+        _rest.has(other) or not unfollowed.has((from.team, other))
+      }
+    }
+
+    prove joins_within(fields, files, from.team, from.file, joins - 1)
+    prove every name: Text {
+      if lists(unfollowed, from.team, key, name) {
+        joins_within(fields, files, from.team, name, joins)
+      }
+    }
+
+    names = unfollowed.swap_remove((from.team, key)) else continue
+    link_new(edit links, from.team, names, :joined(key, from.file, joins))
+  }
+}
+
+// Gives the link to each of the team's files that doesn't have one yet.
+fn link_new(edit links: Links, team: Text, names: Set<Text>, link: Link) {
+  claim extends(links, old links)
+  claim every holding: Holding {
+    if (old links).has(holding) or holding.team != team or not names.has(holding.file) {
+      links.get(holding) == (old links).get(holding)
+    } else {
+      links.get(holding) == link
+    }
+  }
+
+  for name in names {
+    invariant extends(links, old links)
+    invariant every other: Holding {
+      if (old links).has(other)
+          or other.team != team
+          or not names.has(other.file)
+          or _rest.has(other.file) {
+        links.get(other) == (old links).get(other)
+      } else {
+        links.get(other) == link
+      }
+    }
+
+    holding = Holding { team, file: name }
+    if not links.has(holding) { links[holding] = link }
+  }
 }
 
 fn Link.joins(self) -> Size {
@@ -49,19 +248,11 @@ fn Link.joins(self) -> Size {
 
 // What a file can be joined by. Identifying fields aren't needed, as a file with one has names.
 fn keys(fields: Fields, file: File) -> Set<Text> {
-  file.codes.union(file.fields.intersection(fields.linking))
-}
-
-// Lists the files that each team holds with each key.
-fn files_by_key(fields: Fields, files: Map<Text, File>) -> Map<(Text, Text), List<Text>> {
-  var index = Map<(Text, Text), List<Text>>()
-  for name, file in files {
-    for key in keys(fields, file) {
-      for team in file.holders { index.get_or_insert((team, key), []).push(name) }
-    }
+  claim every key: Text {
+    result.has(key) == (file.codes.has(key) or (file.fields.has(key) and fields.linking.has(key)))
   }
 
-  index
+  file.codes.union(file.fields.intersection(fields.linking))
 }
 
 // One join on the way to names: by this key, to this file.

@@ -1,6 +1,6 @@
 // A slow, plain version of the rules, written from SPEC.md. It calls none of the library's code.
-import ./study { File }
-import ./tables { Fields }
+import ./study { Activity, File, Study }
+import ./tables { Exposure, Fields, Level, Tables }
 
 // Merges the team's files into the first one for as long as any can be, and looks for a name.
 pub fn can_name(fields: Fields, files: Map<Text, File>, team: Str, name: Str) -> Bool {
@@ -17,4 +17,37 @@ pub fn can_name(fields: Fields, files: Map<Text, File>, team: Str, name: Str) ->
   }
 
   columns.any(column => fields.identifying.has(column))
+}
+
+pub fn exposure(tables: Tables, study: Study, activity: Activity) -> Exposure {
+  named = activity.files.filter(file => {
+    study.files[file].holders.any(team => can_name(tables.fields, study.files, team, file))
+  })
+
+  if named.any(file => study.files[file].fields.any(field => tables.fields.sensitive.has(field))) {
+    return :sensitive_identifiable
+  }
+
+  if named.is_empty() { :deidentified } else { :identifiable }
+}
+
+pub fn activity_level(tables: Tables, study: Study, activity: Activity) -> Level {
+  for level in Level.all {
+    for _, category in tables.categories {
+      fits = category.activity_kinds.has(activity.kind)
+        and category.features.has_all(activity.features)
+        and activity.groups.all(
+          name => category.populations.has_all(study.groups[name].populations)
+        )
+        and Int(exposure(tables, study, activity)) <= Int(category.max_exposure)
+      if fits and category.level == level { return level }
+    }
+  }
+
+  :full
+}
+
+pub fn study_level(tables: Tables, study: Study) -> Level {
+  levels = study.activities.map((_, activity) => activity_level(tables, study, activity))
+  if levels.has(:full) { :full } else if levels.has(:limited) { :limited } else { :exempt }
 }

@@ -126,3 +126,9 @@ pub fn Study.used_files(self) -> Set<Text> {
   for _, activity in @activities { used.add_all(activity.files) }
   used
 }
+
+pub fn Study.populations_in(self, activity: Activity) -> Set<Text> {
+  var populations = Set<Text>()
+  for name in activity.groups { populations.add_all(@groups[name].populations) }
+  populations
+}

@@ -1,5 +1,5 @@
 // Small generated studies. They have few names, so that files often share teams and keys.
-import ./study { File }
+import ./study { Activity, File, Group, Study }
 import ./tables { SomeNames }
 
 pub type Team = lab | clinic | registry
@@ -23,4 +23,67 @@ pub fn files(sketches: [FileSketch]) -> Map<Text, File> {
   }
 
   files
+}
+
+pub type ActivityKind = survey | classroom_test | records_review | blood_draw | drug_trial
+pub type Feature = recording | deception
+
+pub table GroupName | population: Str | other_population: Str {
+  staff             | "adults"        | "adults"
+  parents           | "adults"        | "adults"
+  pupils            | "children"      | "children"
+  detained_youths   | "children"      | "prisoners"
+}
+
+pub data ActivitySketch {
+  kind: ActivityKind,
+  groups: (GroupName, GroupName?),
+  feature: Feature?,
+  files: List<FileSketch>,
+  shares_first_file: Bool,
+}
+
+pub data StudySketch { first: ActivitySketch, others: List<ActivitySketch>, keys: List<FileSketch> }
+
+// Builds a study that the example tables accept. The activities are named a0, a1 and so on.
+pub fn study(sketch: StudySketch) -> Study {
+  var activities = Map<Text, Activity>(), groups = Map<Text, Group>()
+  var file_sketches = List<FileSketch>()
+  for at, activity in [sketch.first] + sketch.others.first_items(2) {
+    members = [activity.groups.0, activity.groups.1 else activity.groups.0]
+    for group in members {
+      groups[group.name] = Group {
+        populations: some_names([group.population, group.other_population]),
+      }
+    }
+
+    var own_files = Set<Text>()
+    if activity.shares_first_file and not file_sketches.is_empty() { own_files.add("f0") }
+    for file in activity.files.first_items(2) {
+      own_files.add("f{file_sketches.size}")
+      file_sketches.push(file)
+    }
+
+    activities["a{at}"] = Activity {
+      kind: activity.kind.name,
+      groups: some_names(members.map(group => group.name)),
+      features: Set.of([activity.feature].filter_map(feature => "{try feature}")),
+      files: own_files,
+    }
+  }
+
+  // These belong to no activity, so they can't have answers.
+  for key in sketch.keys.first_items(3) {
+    field: Field? = if key.field is some(:name | :email | :device_id) { key.field } else { none }
+    file_sketches.push(FileSketch { ..key, field, other_field: none })
+  }
+
+  Study {
+    title: "generated",
+    teams: Set.of(Team.all.map(team => "{team}")),
+    codes: Set.of(Code.all.map(code => "{code}")),
+    groups,
+    files: files(file_sketches),
+    activities,
+  }
 }

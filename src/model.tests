@@ -51,3 +51,29 @@ pub fn study_level(tables: Tables, study: Study) -> Level {
   levels = study.activities.map((_, activity) => activity_level(tables, study, activity))
   if levels.has(:full) { :full } else if levels.has(:limited) { :limited } else { :exempt }
 }
+
+// Collects a form each time that anything calls for it, and then sorts them and drops the repeats.
+pub fn sorted_forms(tables: Tables, study: Study, group: Str) -> List<Text> {
+  level = Int(study_level(tables, study))
+  var forms = List<Text>()
+  for _, activity in study.activities {
+    if not activity.groups.has(group) { continue }
+    for form, triggers in tables.forms {
+      for when in triggers {
+        if level < Int(when.min_level) or level > Int(when.max_level) { continue }
+        if Int(exposure(tables, study, activity)) < Int(when.min_exposure) { continue }
+        if when.activity_kinds is some(kinds) and not kinds.has(activity.kind) { continue }
+        if when.features is some(features) and not features.has_any(activity.features) { continue }
+        if when.populations is some(these) and not these.has_any(study.groups[group].populations) {
+          continue
+        }
+
+        forms.push(form)
+      }
+    }
+  }
+
+  forms.sort()
+  forms.dedup()
+  forms
+}

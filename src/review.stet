@@ -1,0 +1,64 @@
+// The library's entry point: reviews a study by an institution's tables.
+import json { Json }
+import ./forms { GroupForms }
+import ./levels { Finding }
+import ./linkage { Holding, Join, Links }
+import ./study { Study }
+import ./tables { Fields, Level, Tables }
+
+// A file of some activity that a team can connect to names.
+pub data Connection {
+  team: Text,
+  file: Text,
+  sensitive_fields: List<Text>,
+  joins: List<Join>,               // These are empty if the file itself has names.
+  identifying_fields: List<Text>,  // These are in the file where the joins end.
+}
+
+pub data Review {
+  title: Text,
+  level: Level,
+  connections: List<Connection>,
+  activities: List<Finding>,
+  consent: List<GroupForms>,
+}
+
+pub Review is Json
+
+// Fails if the tables or the study have a mistake in them.
+pub fn review(tables: Tables, study: Study) -> Review {
+  tables.check()
+  study.check(tables)
+
+  links = linkage.trace_links(tables.fields, study.files)
+  findings = levels.assess(tables, study, links)
+  level = levels.study_level(findings)
+  Review {
+    title: study.title,
+    level,
+    connections: connections(tables.fields, study, links),
+    activities: findings,
+    consent: forms.required(tables, study, findings, level),
+  }
+}
+
+fn connections(fields: Fields, study: Study, links: Links) -> List<Connection> {
+  used_files = study.used_files()
+  var found = List<Connection>()
+  for name, file in study.files {
+    if not used_files.has(name) { continue }
+    for team in file.holders {
+      joins = linkage.route(links, Holding { team, file: name }) else continue
+      named_file = study.files[joins.last()?.file else name]
+      found.push(Connection {
+        team,
+        file: name,
+        sensitive_fields: file.fields.intersection(fields.sensitive).keys(),
+        identifying_fields: named_file.fields.intersection(fields.identifying).keys(),
+        joins,
+      })
+    }
+  }
+
+  found
+}

@@ -1,0 +1,27 @@
+Study: Sleep and mood in students
+Recommended review: full
+
+Who can connect data to names
+  sleep lab can identify "diary entries"
+    sensitive fields: mental_health
+    joined by device_id to "device log"
+    joined by participant_id to "roster"
+    identified by: name, email
+
+Activities
+  mood diary: full, with sensitive and identifiable data
+    classroom research (exempt): isn't for this kind of activity
+    low-risk adult research (exempt): doesn't allow children, sensitive and identifiable data
+    de-identified records (exempt): isn't for this kind of activity
+    confidential adult research (limited): doesn't allow children
+    minimal-risk procedures (limited): doesn't allow sensitive and identifiable data
+  reading test: exempt, with de-identified data
+    classroom research (exempt): qualifies
+    low-risk adult research (exempt): isn't for this kind of activity
+    de-identified records (exempt): isn't for this kind of activity
+    confidential adult research (limited): isn't for this kind of activity
+    minimal-risk procedures (limited): isn't for this kind of activity
+
+Consent forms
+  undergraduates: signed consent, data authorization
+  pupils: parental permission, assent, data authorization

@@ -1,0 +1,76 @@
+// The changes that can be made to a study's design.
+import json { Json }
+import unicode
+import ./study { Study }
+import ./tables { Fields, SomeNames }
+
+pub data InFile { file: Text, name: Text }
+pub data InActivity { activity: Text, name: Text }
+pub data WholeActivity { activity: Text }
+
+// None of these can raise a study's level.
+pub type Change =
+  | drop_activity(WholeActivity)
+  | exclude_group(InActivity)
+  | remove_feature(InActivity)
+  | remove_holder(InFile)
+  | remove_code(InFile)
+  | remove_field(InFile)
+
+pub Change is Json { tag = :member("change") }
+
+// Returns the study as it would be after the changes. Each has to name a file or an activity that's
+// still there, and an activity has to keep at least one group.
+pub fn apply(fields: Fields, study: Study, changes: [Change]) -> Study {
+  var revised = study
+  for change in changes {
+    match change {
+      :drop_activity(whole) => revised.activities.retain((name, _) => name != whole.activity)
+      :exclude_group(group) => {
+        edit activity = revised.activities[group.activity]
+        activity.groups = SomeNames.of(without(activity.groups, group.name))
+          else panic("an activity has to keep a group")
+      }
+      :remove_feature(feature) =>
+        revised.activities[feature.activity].features.retain(name => name != feature.name)
+      :remove_holder(team) => remove_holder(edit revised, team.file, team.name)
+      :remove_code(code) => revised.files[code.file].codes.retain(name => name != code.name)
+      :remove_field(field) => revised.files[field.file].fields.retain(name => name != field.name)
+    }
+  }
+
+  // Groups and answers that no activity uses any more go too, but keys stay.
+  used_groups = revised.used_groups()
+  used_files = revised.used_files()
+  revised.groups.retain((name, _) => used_groups.has(name))
+  revised.files.retain(
+    (name, _) => used_files.has(name) or not study.files[name].has_answers(fields)
+  )
+  revised
+}
+
+// A file that loses its last holder goes to a custodian of its own. One custodian for several files
+// might be able to join them.
+fn remove_holder(edit study: Study, file: Text, team: Text) {
+  var holders = without(study.files[file].holders, team)
+  if holders.is_empty() {
+    custodian = unused_name(study.teams, "a new custodian of {file}")
+    study.teams.add(custodian)
+    holders.add(custodian)
+  }
+
+  study.files[file].holders = holders
+}
+
+fn unused_name(taken: Set<Text>, wanted: Str) -> Text {
+  keys = Set.of(taken.map(name => unicode.name_key(name)))
+  var name = Text(wanted), number = 1
+  while keys.has(unicode.name_key(name)) {
+    number += 1
+    name = "{wanted} ({number})"
+  }
+
+  name
+}
+
+fn without(names: Set<Text>, unwanted: Text) -> Set<Text> { names.filter(name => name != unwanted) }

@@ -77,3 +77,18 @@ pub fn sorted_forms(tables: Tables, study: Study, group: Str) -> List<Text> {
   forms.dedup()
   forms
 }
+
+// The lowest level that any design could have. At best, one activity is left, with one of its
+// groups, no features and no data.
+pub fn lowest_possible_level(tables: Tables, study: Study) -> Level {
+  var lowest = Level.full
+  for _, activity in study.activities {
+    for group in activity.groups {
+      bare = Activity { ..activity, groups: Set.of([group]), features: Set(), files: Set() }
+      level = activity_level(tables, study, bare)
+      if Int(level) < Int(lowest) { lowest = level }
+    }
+  }
+
+  lowest
+}

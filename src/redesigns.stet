@@ -1,0 +1,168 @@
+// Finds sets of design changes that would lower a study's level. One change is often not enough, as
+// when a file has both a name and an e-mail address, so each redesign is a whole set.
+import ./changes { Change, InActivity, InFile, WholeActivity }
+import ./levels { Finding }
+import ./linkage { Holding, Links }
+import ./study { File, Study }
+import ./tables { Category, Fields, Level, Tables }
+
+// `study` is the study after the changes, and `level` is what it would need.
+pub data Redesign { level: Level, changes: List<Change>, study: Study }
+
+// What a redesign tries first. Each falls back on removing the identifying fields, which always
+// leaves the data de-identified.
+type Approach =
+  | separate_files
+  | cut_links
+  | remove_names
+  | remove_sensitive_fields
+  | narrow_activities
+
+// Gives a few redesigns for each lower level that can be reached, the nearest level first.
+pub fn suggest(tables: Tables, study: Study) -> List<Redesign> {
+  links = linkage.trace_links(tables.fields, study.files)
+  findings = levels.assess(tables, study, links)
+  current = levels.study_level(findings)
+
+  var found = List<Redesign>()
+  for target in reverse Level.all {
+    if target.rank >= current.rank { continue }
+    for approach in Approach.all {
+      proposed = activity_changes(tables, study, findings, target, approach) else continue
+      candidates = proposed + data_changes(tables.fields, study, links, approach)
+      needed = only_needed(tables, study, candidates, target)
+      if found.any(earlier => Set.of(earlier.changes) == Set.of(needed)) { continue }
+
+      revised = changes.apply(tables.fields, study, needed)
+      level = level_of(tables, revised)
+      if level.rank > target.rank { panic("the changes were chosen to reach the target") }
+      found.push(Redesign { level, changes: needed, study: revised })
+    }
+  }
+
+  found.sorted_by(redesign => -redesign.level.rank)
+}
+
+pub fn level_of(tables: Tables, study: Study) -> Level {
+  levels.study_level(levels.assess(tables, study, linkage.trace_links(tables.fields, study.files)))
+}
+
+// Fits each activity that's above the target to a category, apart from its data, or else drops it.
+// Returns none if no activity would be left.
+fn activity_changes(
+  tables: Tables,
+  study: Study,
+  findings: [Finding],
+  target: Level,
+  approach: Approach,
+) -> List<Change>? {
+  var proposed = List<Change>(), dropped = 0
+  for finding in findings {
+    if finding.level.rank <= target.rank { continue }
+    fits = tables.categories.filter_map((_, category) => {
+      if category.level.rank > target.rank { return none }
+      fit(study, finding, category)
+    })
+
+    // Leaving people out costs a study the most, unless the approach is to leave the data alone.
+    best = fits.min_by(option => {
+      changes_data = approach is :narrow_activities and option.needs_data_changes
+      (changes_data, option.excluded.size, option.removed.size, option.needs_data_changes)
+    })
+
+    if best is some(option) {
+      proposed.extend(option.removed + option.excluded)
+    } else {
+      proposed.push(:drop_activity(WholeActivity { activity: finding.activity }))
+      dropped += 1
+    }
+  }
+
+  if dropped == findings.size { none } else { proposed }
+}
+
+// What it would take for an activity to qualify for a category.
+type Fit { excluded: List<Change>, removed: List<Change>, needs_data_changes: Bool }
+
+// Returns none if the category isn't for this kind of activity, or allows none of its groups.
+fn fit(study: Study, finding: Finding, category: Category) -> Fit? {
+  name = finding.activity
+  activity = study.activities[name]
+  groups = activity.groups.filter(
+    group => not category.populations.has_all(study.groups[group].populations)
+  )
+  if not category.activity_kinds.has(activity.kind) or groups.size == activity.groups.size {
+    return none
+  }
+
+  features = activity.features.difference(category.features)
+  Fit {
+    excluded: groups.map(group => Change.exclude_group(InActivity { activity: name, name: group })),
+    removed: features.map(feature => Change.remove_feature(InActivity {
+      activity: name,
+      name: feature,
+    })),
+    needs_data_changes: finding.exposure.rank > category.max_exposure.rank,
+  }
+}
+
+// Lists more than enough changes to de-identify all the data, with the most wanted first.
+fn data_changes(fields: Fields, study: Study, links: Links, approach: Approach) -> List<Change> {
+  // One change to a file with names often protects all the files that are joined to it.
+  linked = study.files.keys()
+    .filter(name => study.files[name].holders.any(team => links.has(Holding { team, file: name })))
+    .sorted_by(name => not study.files[name].has_names(fields))
+
+  preferred = linked.flat_map(name => {
+    file = study.files[name]
+    match approach {
+      :separate_files => separations(fields, name, file, links)
+      :cut_links => file.codes.map(code => Change.remove_code(InFile { file: name, name: code }))
+        + field_removals(name, file, fields.linking)
+      :remove_sensitive_fields => field_removals(name, file, fields.sensitive)
+      :remove_names | :narrow_activities => List<Change>()
+    }
+  })
+
+  preferred + linked.flat_map(name => field_removals(name, study.files[name], fields.identifying))
+}
+
+// Takes the file from the teams that can identify it. Only a key can go to a custodian, since
+// answers are no use unless one of the study's own teams keeps them.
+fn separations(fields: Fields, name: Text, file: File, links: Links) -> List<Change> {
+  teams = file.holders.filter(team => links.has(Holding { team, file: name }))
+  if file.has_answers(fields) and teams.size == file.holders.size { return [] }
+  teams.map(team => Change.remove_holder(InFile { file: name, name: team }))
+}
+
+fn field_removals(name: Text, file: File, class: Set<Text>) -> List<Change> {
+  file.fields.intersection(class)
+    .map(field => Change.remove_field(InFile { file: name, name: field }))
+}
+
+// Takes back each change that the target can be reached without, starting from the last. Since no
+// change raises the level, a whole run of them can be tried at once, and each one left is needed.
+fn only_needed(
+  tables: Tables,
+  study: Study,
+  take candidates: List<Change>,
+  target: Level,
+) -> List<Change> {
+  var kept = candidates, end = kept.size, run = 1
+  while end > 0 {
+    start = max(end - run, 0)
+    fewer = kept[..start] + kept[end..]
+    if level_of(tables, changes.apply(tables.fields, study, fewer)).rank <= target.rank {
+      kept = fewer
+      run = 2 * (end - start)
+      end = start
+    } else if end - start > 1 {
+      run = (end - start) / 2
+    } else {
+      run = 1
+      end = start
+    }
+  }
+
+  kept
+}

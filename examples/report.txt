@@ -25,3 +25,29 @@ Activities
 Consent forms
   undergraduates: signed consent, data authorization
   pupils: parental permission, assent, data authorization
+
+Design changes that would lower the level
+  Option 1, for limited review
+    keep "roster" from sleep lab, and leave it with a new custodian of roster
+  Option 2, for limited review
+    remove the code participant_id from "roster"
+  Option 3, for limited review
+    remove the field name from "roster"
+    remove the field email from "roster"
+  Option 4, for limited review
+    remove the field mental_health from "diary entries"
+  Option 5, for limited review
+    leave pupils out of "mood diary"
+  Option 6, for exempt review
+    leave pupils out of "mood diary"
+    keep "roster" from sleep lab, and leave it with a new custodian of roster
+  Option 7, for exempt review
+    leave pupils out of "mood diary"
+    remove the code participant_id from "roster"
+  Option 8, for exempt review
+    leave pupils out of "mood diary"
+    remove the field name from "roster"
+    remove the field email from "roster"
+  Option 9, for exempt review
+    leave pupils out of "mood diary"
+    remove the field mental_health from "diary entries"

@@ -40,6 +40,34 @@ test "says so when nobody can reach a name, and when a group needs no form" with
   })
 }
 
+test "a redesign from --json can be saved and reviewed, and gets its level" with scenarios {
+  with_tool(() => {
+    found = json.decode<review.Review>(run_command("tables study --json").stdout)
+    expect found.redesigns.size == 9
+    for redesign in found.redesigns {
+      write_file("revised", json.encode(redesign.study))
+      output = run_command("tables revised").stdout
+      expect output.contains("Recommended review: {redesign.level}\n")
+      expect output.contains("Design changes") == (redesign.level is not :exempt)
+    }
+  })
+}
+
+test "says when to remove a feature, when to drop an activity, and when nothing helps"
+    with scenarios {
+  with_tool(() => {
+    write_file("study", samples.study_json.replace(`"features": []`, `"features": ["deception"]`))
+    expect run_command("tables study").stdout.contains(`run "reading test" without deception`)
+
+    one_trial = samples.study_json.replace("survey", "drug_trial")
+    write_file("study", one_trial)
+    expect run_command("tables study").stdout.ends_with("drop the activity \"mood diary\"\n")
+
+    write_file("study", one_trial.replace("classroom_test", "drug_trial"))
+    expect run_command("tables study").stdout.ends_with("lower the level\n  None would.\n")
+  })
+}
+
 test "a name can't forge a line of the report" with scenarios {
   with_tool(() => {
     write_file("study", samples.study_json.replace("in students", `\nRecommended review: exempt`))

@@ -1,7 +1,10 @@
 // Writes a review for people to read.
 import printf
+import ./changes { Change }
 import ./levels { Finding, Unmet }
+import ./redesigns { Redesign }
 import ./review { Connection, Review }
+import ./study { Study }
 
 pub fn text(review: Review) -> Text {
   var lines: List<Text> = ["Study: {review.title}", "Recommended review: {review.level}"]
@@ -20,6 +23,12 @@ pub fn text(review: Review) -> Text {
     } else {
       lines.push("  {entry.group}: {entry.forms.join(", ")}")
     }
+  }
+
+  if review.level is not :exempt {
+    lines.append(["", "Design changes that would lower the level"])
+    if review.redesigns.is_empty() { lines.push("  None would.") }
+    for at, redesign in review.redesigns { lines.append(redesign_lines(at + 1, redesign)) }
   }
 
   // Researchers choose the names, and one with a line break could forge a line of the report.
@@ -57,4 +66,24 @@ fn objection(unmet: Unmet, finding: Finding) -> Text {
   var refused = unmet.populations + unmet.features
   if unmet.exposure { refused.push("{finding.exposure.description} data") }
   "doesn't allow {refused.join(", ")}"
+}
+
+fn redesign_lines(number: Int, redesign: Redesign) -> List<Text> {
+  var lines: List<Text> = ["  Option {number}, for {redesign.level} review"]
+  for change in redesign.changes { lines.push("    {instruction(change, redesign.study)}") }
+  lines
+}
+
+fn instruction(change: Change, revised: Study) -> Text {
+  match change {
+    :drop_activity(whole) => "drop the activity \"{whole.activity}\""
+    :exclude_group(group) => "leave {group.name} out of \"{group.activity}\""
+    :remove_feature(feature) => "run \"{feature.activity}\" without {feature.name}"
+    :remove_code(code) => "remove the code {code.name} from \"{code.file}\""
+    :remove_field(field) => "remove the field {field.name} from \"{field.file}\""
+    :remove_holder(team) => {
+      holders = revised.files[team.file].holders.keys().join(", ")
+      "keep \"{team.file}\" from {team.name}, and leave it with {holders}"
+    }
+  }
 }

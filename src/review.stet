@@ -3,6 +3,7 @@ import json { Json }
 import ./forms { GroupForms }
 import ./levels { Finding }
 import ./linkage { Holding, Join, Links }
+import ./redesigns { Redesign }
 import ./study { Study }
 import ./tables { Fields, Level, Tables }
 
@@ -21,6 +22,7 @@ pub data Review {
   connections: List<Connection>,
   activities: List<Finding>,
   consent: List<GroupForms>,
+  redesigns: List<Redesign>,
 }
 
 pub Review is Json
@@ -39,6 +41,7 @@ pub fn review(tables: Tables, study: Study) -> Review {
     connections: connections(tables.fields, study, links),
     activities: findings,
     consent: forms.required(tables, study, findings, level),
+    redesigns: redesigns.suggest(tables, study),
   }
 }
 

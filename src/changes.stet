@@ -23,6 +23,7 @@ pub Change is Json { tag = :member("change") }
 // still there, and an activity has to keep at least one group.
 pub fn apply(fields: Fields, study: Study, changes: [Change]) -> Study {
   var revised = study
+  var team_keys = Set.of(study.teams.map(team => unicode.name_key(team)))
   for change in changes {
     match change {
       :drop_activity(whole) => revised.activities.retain((name, _) => name != whole.activity)
@@ -33,7 +34,7 @@ pub fn apply(fields: Fields, study: Study, changes: [Change]) -> Study {
       }
       :remove_feature(feature) =>
         revised.activities[feature.activity].features.retain(name => name != feature.name)
-      :remove_holder(team) => remove_holder(edit revised, team.file, team.name)
+      :remove_holder(team) => remove_holder(edit revised, edit team_keys, team.file, team.name)
       :remove_code(code) => revised.files[code.file].codes.retain(name => name != code.name)
       :remove_field(field) => revised.files[field.file].fields.retain(name => name != field.name)
     }
@@ -51,10 +52,10 @@ pub fn apply(fields: Fields, study: Study, changes: [Change]) -> Study {
 
 // A file that loses its last holder goes to a custodian of its own. One custodian for several files
 // might be able to join them.
-fn remove_holder(edit study: Study, file: Text, team: Text) {
+fn remove_holder(edit study: Study, edit team_keys: Set<Text>, file: Text, team: Text) {
   var holders = without(study.files[file].holders, team)
   if holders.is_empty() {
-    custodian = unused_name(study.teams, "a new custodian of {file}")
+    custodian = take_unused_name(edit team_keys, "a new custodian of {file}")
     study.teams.add(custodian)
     holders.add(custodian)
   }
@@ -62,10 +63,9 @@ fn remove_holder(edit study: Study, file: Text, team: Text) {
   study.files[file].holders = holders
 }
 
-fn unused_name(taken: Set<Text>, wanted: Str) -> Text {
-  keys = Set.of(taken.map(name => unicode.name_key(name)))
+fn take_unused_name(edit taken_keys: Set<Text>, wanted: Str) -> Text {
   var name = Text(wanted), number = 1
-  while keys.has(unicode.name_key(name)) {
+  while not taken_keys.add(unicode.name_key(name)) {
     number += 1
     name = "{wanted} ({number})"
   }

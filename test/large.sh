@@ -1,0 +1,33 @@
+#!/bin/sh
+# Reviews a study far larger than a real one, in the shape that's slowest to redesign: each of its
+# 200 activities has its own key, so each needs its own change.
+set -eu
+count=200
+
+# Prints the template once for each activity, with its number in place of #, and commas between.
+for_each() {
+  seq "$count" | sed "s/.*/$(echo "$1" | tr '#' '&')/; \$!s/\$/,/"
+}
+
+cat > study.json <<END
+{
+  "title": "Large",
+  "teams": ["lab"],
+  "codes": [$(for_each '"c#"')],
+  "groups": {"pupils": {"populations": ["children"]}},
+  "files": {
+    $(for_each '"key #": {"fields": ["name"], "codes": ["c#"], "holders": ["lab"]}'),
+    $(for_each '"answers #": {"fields": ["drug_use"], "codes": ["c#"], "holders": ["lab"]}')
+  },
+  "activities": {
+    $(for_each '"a#": {"kind": "survey", "groups": ["pupils"], "features": [], "files": ["answers #"]}')
+  }
+}
+END
+
+timeout 50 "$PROGRAM" "$(dirname "$0")/../examples/tables.json" study.json > report
+grep -qx 'Recommended review: full' report
+grep -qx '  pupils: parental permission, assent, data authorization' report
+[ "$(grep -c 'lab can identify' report)" = "$count" ]
+[ "$(grep -c 'Option ., for limited' report)" = 4 ]
+[ "$(grep -c 'leave it with a new custodian' report)" = "$count" ]

@@ -1,5 +1,5 @@
 // Tests each activity against the exemption categories, and gives it and its study a level.
-import ./linkage { Holding, Links }
+import ./linkage { Links }
 import ./study { Activity, File, Study }
 import ./tables { Category, Exposure, Fields, Level, Tables }
 
@@ -16,23 +16,113 @@ pub data CategoryTest { category: Text, level: Level, unmet: Unmet? }
 // What was found about one activity. There's a test for each category, in the tables' order.
 pub data Finding { activity: Text, level: Level, exposure: Exposure, tests: List<CategoryTest> }
 
+// The rule for a finding: its exposure is the activity's, and its level is the lowest of the
+// categories that the activity qualifies for, or full if there are none.
+pub spec fn is_right(tables: Tables, study: Study, finding: Finding) -> Bool {
+  activity = study.activities.get(finding.activity) else return false
+  exposure = finding.exposure
+  is_exposure_of(tables.fields, study.files, activity, exposure)
+    and (every _, category in tables.categories {
+      if qualifies(study, activity, exposure, category) {
+        finding.level.rank <= category.level.rank
+      }
+    })
+    and (finding.level is :full or any _, category in tables.categories {
+      qualifies(study, activity, exposure, category) and category.level == finding.level
+    })
+}
+
+pub spec fn is_exposure_of(
+  fields: Fields,
+  files: Map<Text, File>,
+  activity: Activity,
+  exposure: Exposure,
+) -> Bool {
+  (exposure is not :deidentified)
+      == (any name in activity.files { is_identifiable(fields, files, name) })
+    and (exposure is :sensitive_identifiable)
+      == (any name in activity.files { is_sensitive_identifiable(fields, files, name) })
+}
+
+pub spec fn is_identifiable(fields: Fields, files: Map<Text, File>, name: Text) -> Bool {
+  any team: Text { linkage.can_join(fields, files, team, name) }
+}
+
+pub spec fn is_sensitive_identifiable(fields: Fields, files: Map<Text, File>, name: Text) -> Bool {
+  is_identifiable(fields, files, name)
+    and files.get(name) is some(file)
+    and any field in file.fields { fields.sensitive.has(field) }
+}
+
+pub spec fn qualifies(
+  study: Study,
+  activity: Activity,
+  exposure: Exposure,
+  category: Category,
+) -> Bool {
+  category.activity_kinds.has(activity.kind)
+    and exposure.rank <= category.max_exposure.rank
+    and (every feature in activity.features { category.features.has(feature) })
+    and every group: Text, population: Text {
+      if activity.groups.has(group) and study.group_has(group, population) {
+        category.populations.has(population)
+      }
+    }
+}
+
 // Gives a finding for each activity, in the study's order.
 pub fn assess(tables: Tables, study: Study, links: Links) -> List<Finding> {
-  study.activities.map((name, activity) => {
-    exposure = exposure_of(tables.fields, study.files, links, activity)
-    populations = study.populations_in(activity)
-    tests = tables.categories.map((category_name, category) => CategoryTest {
-      category: category_name,
-      level: category.level,
-      unmet: unmet_conditions(category, activity, populations, exposure),
-    })
+  proved require linkage.is_exact(tables.fields, study.files, links)
 
-    Finding { activity: name, level: lowest_passed(tests), exposure, tests }
-  })
+  claim result.map(finding => finding.activity) == study.activities.keys()
+  claim every finding in result { is_right(tables, study, finding) }
+
+  var findings = List<Finding>()
+  for at, name in study.activities.keys() {
+    invariant findings.size == at
+    invariant every i in 0..at { findings[i].activity == study.activities.keys()[i] }
+    invariant every finding in findings { is_right(tables, study, finding) }
+
+    findings.push(assess_activity(tables, study, links, name))
+  }
+
+  findings
 }
 
 pub fn study_level(findings: [Finding]) -> Level {
+  claim every finding in findings { finding.level.rank <= result.rank }
+  claim result is :exempt or any finding in findings { finding.level == result }
+
   findings.max_by(finding => finding.level.rank)?.level else :exempt
+}
+
+fn assess_activity(tables: Tables, study: Study, links: Links, name: Text) -> Finding {
+  proved require linkage.is_exact(tables.fields, study.files, links)
+
+  claim result.activity == name and is_right(tables, study, result)
+
+  activity = study.activities[name]
+  exposure = exposure_of(tables.fields, study.files, links, activity)
+  populations = study.populations_in(activity)
+  var level = Level.full, tests = List<CategoryTest>()
+  for category_name, category in tables.categories {
+    invariant every done, other in tables.categories {
+      if not _rest.has(done) and qualifies(study, activity, exposure, other) {
+        level.rank <= other.level.rank
+      }
+    }
+
+    invariant level is :full or any _, other in tables.categories {
+      qualifies(study, activity, exposure, other) and other.level == level
+    }
+
+    unmet = unmet_conditions(category, activity, populations, exposure)
+    prove (unmet is none) == qualifies(study, activity, exposure, category)
+    if unmet is none and category.level.rank < level.rank { level = category.level }
+    tests.push(CategoryTest { category: category_name, level: category.level, unmet })
+  }
+
+  Finding { activity: name, level, exposure, tests }
 }
 
 fn exposure_of(
@@ -41,10 +131,23 @@ fn exposure_of(
   links: Links,
   activity: Activity,
 ) -> Exposure {
+  proved require linkage.is_exact(fields, files, links)
+
+  claim is_exposure_of(fields, files, activity, result)
+
   var exposure = Exposure.deidentified
   for name in activity.files {
+    invariant exposure is not :sensitive_identifiable
+    invariant (exposure is :identifiable)
+      == any done in activity.files { not _rest.has(done) and is_identifiable(fields, files, done) }
+    invariant every done in activity.files {
+      _rest.has(done) or not is_sensitive_identifiable(fields, files, done)
+    }
+
     file = files[name]
-    if not file.holders.any(team => links.has(Holding { team, file: name })) { continue }
+    is_linked = linkage.is_linked(links, name, file)
+    prove is_linked == is_identifiable(fields, files, name)
+    if not is_linked { continue }
     if file.is_sensitive(fields) { return :sensitive_identifiable }
     exposure = :identifiable
   }
@@ -59,6 +162,12 @@ fn unmet_conditions(
   populations: Set<Text>,
   exposure: Exposure,
 ) -> Unmet? {
+  claim (result is none)
+    == (category.activity_kinds.has(activity.kind)
+      and exposure.rank <= category.max_exposure.rank
+      and category.features.has_all(activity.features)
+      and category.populations.has_all(populations))
+
   unmet = Unmet {
     activity_kind: not category.activity_kinds.has(activity.kind),
     populations: populations.difference(category.populations).keys(),
@@ -71,13 +180,4 @@ fn unmet_conditions(
     and unmet.populations.is_empty()
     and unmet.features.is_empty()
   if is_met { none } else { unmet }
-}
-
-fn lowest_passed(tests: [CategoryTest]) -> Level {
-  var level = Level.full
-  for each_test in tests {
-    if each_test.unmet is none and each_test.level.rank < level.rank { level = each_test.level }
-  }
-
-  level
 }

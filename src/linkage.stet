@@ -54,11 +54,15 @@ pub spec fn has_key(fields: Fields, files: Map<Text, File>, name: Text, key: Tex
     and (file.codes.has(key) or (file.fields.has(key) and fields.linking.has(key)))
 }
 
+pub spec fn is_exact(fields: Fields, files: Map<Text, File>, links: Links) -> Bool {
+  every holding: Holding {
+    links.has(holding) == can_join(fields, files, holding.team, holding.file)
+  }
+}
+
 // Searches outward from the files that have names, so each link leads to them by the fewest joins.
 pub fn trace_links(fields: Fields, files: Map<Text, File>) -> Links {
-  claim every holding: Holding {
-    result.has(holding) == can_join(fields, files, holding.team, holding.file)
-  }
+  claim is_exact(fields, files, result)
 
   var links = links_of_named_files(fields, files)
   var unfollowed = files_by_key(fields, files), next = 0
@@ -253,6 +257,13 @@ fn keys(fields: Fields, file: File) -> Set<Text> {
   }
 
   file.codes.union(file.fields.intersection(fields.linking))
+}
+
+// Whether any team that holds the file can join it to names.
+pub fn is_linked(links: Links, name: Text, file: File) -> Bool {
+  claim result == any team in file.holders { links.has(Holding { team, file: name }) }
+
+  file.holders.any(team => links.has(Holding { team, file: name }))
 }
 
 // One join on the way to names: by this key, to this file.

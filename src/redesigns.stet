@@ -110,7 +110,7 @@ fn fit(study: Study, finding: Finding, category: Category) -> Fit? {
 fn data_changes(fields: Fields, study: Study, links: Links, approach: Approach) -> List<Change> {
   // One change to a file with names often protects all the files that are joined to it.
   linked = study.files.keys()
-    .filter(name => study.files[name].holders.any(team => links.has(Holding { team, file: name })))
+    .filter(name => linkage.is_linked(links, name, study.files[name]))
     .sorted_by(name => not study.files[name].has_names(fields))
 
   preferred = linked.flat_map(name => {

@@ -127,8 +127,24 @@ pub fn Study.used_files(self) -> Set<Text> {
   used
 }
 
+pub spec fn Study.group_has(self, name: Text, population: Text) -> Bool {
+  @groups.get(name) is some(group) and group.populations.has(population)
+}
+
 pub fn Study.populations_in(self, activity: Activity) -> Set<Text> {
+  claim every population: Text {
+    result.has(population) == any name in activity.groups { @group_has(name, population) }
+  }
+
   var populations = Set<Text>()
-  for name in activity.groups { populations.add_all(@groups[name].populations) }
+  for name in activity.groups {
+    invariant every population: Text {
+      populations.has(population)
+        == any done in activity.groups { not _rest.has(done) and @group_has(done, population) }
+    }
+
+    populations.add_all(@groups[name].populations)
+  }
+
   populations
 }

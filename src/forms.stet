@@ -1,9 +1,58 @@
 // Works out which consent forms each participant group needs.
 import ./levels { Finding }
-import ./study { Activity, Group, Study }
-import ./tables { Exposure, Level, SomeNames, Tables, Trigger }
+import ./study { Study }
+import ./tables { Level, SomeNames, Tables, Trigger }
 
 pub data GroupForms { group: Text, forms: List<Text> }
+
+// The rule: a group needs a form if an activity that it takes part in sets off one of its triggers.
+pub spec fn is_required(
+  tables: Tables,
+  study: Study,
+  findings: [Finding],
+  level: Level,
+  group: Text,
+  form: Text,
+) -> Bool {
+  tables.forms.get(form) is some(triggers) and any trigger in triggers {
+    any finding in findings { sets_off(trigger, study, finding, level, group) }
+  }
+}
+
+pub spec fn sets_off(
+  trigger: Trigger,
+  study: Study,
+  finding: Finding,
+  level: Level,
+  group: Text,
+) -> Bool {
+  activity = study.activities.get(finding.activity) else return false
+  activity.groups.has(group)
+    and trigger.min_level.rank <= level.rank
+    and level.rank <= trigger.max_level.rank
+    and trigger.min_exposure.rank <= finding.exposure.rank
+    and (if trigger.activity_kinds is some(kinds) { kinds.has(activity.kind) })
+    and (if trigger.features is some(features) {
+      any name in features { activity.features.has(name) }
+    })
+    and (if trigger.populations is some(populations) {
+      any name in populations { study.group_has(group, name) }
+    })
+}
+
+// Each required form is listed exactly once, and no other is listed.
+pub spec fn is_right(
+  tables: Tables,
+  study: Study,
+  findings: [Finding],
+  level: Level,
+  entry: GroupForms,
+) -> Bool {
+  every form: Text {
+    entry.forms.count_of(form)
+      == if is_required(tables, study, findings, level, entry.group, form) { 1 } else { 0 }
+  }
+}
 
 // Lists the groups in the study's order, and each group's forms in the tables' order. `level` is
 // that of the whole study.
@@ -13,8 +62,10 @@ pub fn required(
   findings: [Finding],
   level: Level,
 ) -> List<GroupForms> {
-  study.groups.keys()
-    .map(group => GroupForms { group, forms: forms_for(tables, study, findings, level, group) })
+  claim result.map(entry => entry.group) == study.groups.keys()
+  claim every entry in result { is_right(tables, study, findings, level, entry) }
+
+  study.groups.keys().map(group => forms_for(tables, study, findings, level, group))
 }
 
 // Asks once about each form, so it can't be listed twice however many activities call for it.
@@ -24,30 +75,55 @@ fn forms_for(
   findings: [Finding],
   level: Level,
   group: Text,
-) -> List<Text> {
-  taken_part_in = findings.filter(finding => study.activities[finding.activity].groups.has(group))
-  tables.forms.keys().filter(form => {
-    tables.forms[form].any(trigger => {
-      taken_part_in.any(finding => {
-        activity = study.activities[finding.activity]
-        applies(trigger, study.groups[group], activity, finding.exposure, level)
-      })
-    })
-  })
+) -> GroupForms {
+  claim result.group == group and is_right(tables, study, findings, level, result)
+
+  var forms = List<Text>()
+  for form, triggers in tables.forms {
+    invariant every other: Text {
+      forms.count_of(other)
+        == if not _rest.has(other) and is_required(tables, study, findings, level, group, other) {
+          1
+        } else {
+          0
+        }
+    }
+
+    if triggers.any(trigger => is_set_off(trigger, study, findings, level, group)) {
+      forms.push(form)
+    }
+  }
+
+  GroupForms { group, forms }
 }
 
-fn applies(
+fn is_set_off(
   trigger: Trigger,
-  group: Group,
-  activity: Activity,
-  exposure: Exposure,
+  study: Study,
+  findings: [Finding],
   level: Level,
+  group: Text,
 ) -> Bool {
-  trigger.min_level.rank <= level.rank <= trigger.max_level.rank
-    and exposure.rank >= trigger.min_exposure.rank
-    and is_met(trigger.populations, population => group.populations.has(population))
-    and is_met(trigger.activity_kinds, kind => kind == activity.kind)
-    and is_met(trigger.features, feature => activity.features.has(feature))
+  claim result == any finding in findings { sets_off(trigger, study, finding, level, group) }
+
+  if not trigger.min_level.rank <= level.rank <= trigger.max_level.rank { return false }
+  populations = study.groups[group].populations
+  if not is_met(trigger.populations, name => populations.has(name)) { return false }
+
+  for at, finding in findings {
+    invariant every earlier in findings[..at] {
+      not sets_off(trigger, study, earlier, level, group)
+    }
+
+    activity = study.activities[finding.activity]
+    applies = activity.groups.has(group)
+      and finding.exposure.rank >= trigger.min_exposure.rank
+      and is_met(trigger.activity_kinds, kind => kind == activity.kind)
+      and is_met(trigger.features, feature => activity.features.has(feature))
+    if applies { return true }
+  }
+
+  false
 }
 
 // A condition that's left out is always met.

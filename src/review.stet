@@ -29,6 +29,22 @@ pub Review is Json
 
 // Fails if the tables or the study have a mistake in them.
 pub fn review(tables: Tables, study: Study) -> Review {
+  // Every activity is assessed by the rules, and the study's level is the highest of theirs.
+  claim if succeeds {
+    result.activities.map(finding => finding.activity) == study.activities.keys()
+      and (every finding in result.activities { levels.is_right(tables, study, finding) })
+      and (every finding in result.activities { finding.level.rank <= result.level.rank })
+      and any finding in result.activities { finding.level == result.level }
+  }
+
+  // Every group is listed, with each form that it needs exactly once.
+  claim if succeeds {
+    result.consent.map(entry => entry.group) == study.groups.keys()
+      and every entry in result.consent {
+        forms.is_right(tables, study, result.activities, result.level, entry)
+      }
+  }
+
   tables.check()
   study.check(tables)
 

@@ -18,16 +18,28 @@ type Approach =
   | remove_sensitive_fields
   | narrow_activities
 
+pub spec fn is_right(tables: Tables, study: Study, redesign: Redesign) -> Bool {
+  identical(redesign.study, changes.apply(tables.fields, study, redesign.changes))
+    and redesign.level == level_of(tables, redesign.study)
+    and redesign.level.rank < level_of(tables, study).rank
+}
+
 // Gives a few redesigns for each lower level that can be reached, the nearest level first.
 pub fn suggest(tables: Tables, study: Study) -> List<Redesign> {
+  claim every redesign in result { is_right(tables, study, redesign) }
+
   links = linkage.trace_links(tables.fields, study.files)
   findings = levels.assess(tables, study, links)
   current = levels.study_level(findings)
 
   var found = List<Redesign>()
   for target in reverse Level.all {
+    invariant every redesign in found { is_right(tables, study, redesign) }
+
     if target.rank >= current.rank { continue }
     for approach in Approach.all {
+      invariant every redesign in found { is_right(tables, study, redesign) }
+
       proposed = activity_changes(tables, study, findings, target, approach) else continue
       candidates = proposed + data_changes(tables.fields, study, links, approach)
       needed = only_needed(tables, study, candidates, target)

@@ -45,6 +45,31 @@ pub fn review(tables: Tables, study: Study) -> Review {
       }
   }
 
+  // A redesign is the study with its changes applied. Its level is lower, and is worked out just
+  // as this review's is.
+  claim if succeeds {
+    result.level == redesigns.level_of(tables, study)
+      and every redesign in result.redesigns { redesigns.is_right(tables, study, redesign) }
+  }
+
+  // Sensitive answers that a team can tie to names never go unnoticed, whichever file they're in.
+  claim if succeeds {
+    every name: Text {
+      if levels.is_sensitive_identifiable(tables.fields, study.files, name) {
+        any finding in result.activities { finding.exposure is :sensitive_identifiable }
+      }
+    }
+  }
+
+  // People whom no category allows are never studied without a full review.
+  claim if succeeds {
+    every group: Text, population: Text {
+      if study.group_has(group, population) and result.level is not :full {
+        any _, category in tables.categories { category.populations.has(population) }
+      }
+    }
+  }
+
   tables.check()
   study.check(tables)
 

@@ -57,8 +57,23 @@ pub fn File.has_answers(self, fields: Fields) -> Bool {
   @is_sensitive(fields) or @fields.has_any(fields.ordinary)
 }
 
+pub spec fn Study.is_all_reviewed(self, fields: Fields) -> Bool {
+  (every name, _ in @groups {
+    any _, activity in @activities { activity.groups.has(name) }
+  })
+    and every name, file in @files {
+      if file.has_answers(fields) {
+        any _, activity in @activities { activity.files.has(name) }
+      }
+    }
+}
+
 // Refuses a description that could be given too low a level because of a slip in it.
 pub fn Study.check(self, tables: Tables) {
+  claim if succeeds {
+    not @activities.is_empty() and @is_all_reviewed(tables.fields)
+  }
+
   if @activities.is_empty() { fail StudyError.no_activities }
   @check_declarations(tables)
   @check_references(tables)
@@ -102,6 +117,8 @@ fn Study.check_references(self, tables: Tables) {
 
 // Only activities are given a level, so people or answers that belong to none would escape review.
 fn Study.check_all_are_reviewed(self, fields: Fields) {
+  claim if succeeds { @is_all_reviewed(fields) }
+
   used_groups = @used_groups()
   for name, _ in @groups {
     if not used_groups.has(name) { fail StudyError.unused_group(name) }
@@ -116,12 +133,20 @@ fn Study.check_all_are_reviewed(self, fields: Fields) {
 }
 
 pub fn Study.used_groups(self) -> Set<Text> {
+  claim every name in result {
+    any _, activity in @activities { activity.groups.has(name) }
+  }
+
   var used = Set<Text>()
   for _, activity in @activities { used.add_all(activity.groups) }
   used
 }
 
 pub fn Study.used_files(self) -> Set<Text> {
+  claim every name in result {
+    any _, activity in @activities { activity.files.has(name) }
+  }
+
   var used = Set<Text>()
   for _, activity in @activities { used.add_all(activity.files) }
   used

@@ -1,6 +1,6 @@
 import ./model
 import ./samples
-import ./worlds { StudySketch }
+import ./worlds { CategorySketch, StudySketch }
 
 // Returns the changes of each redesign that gives this level, in a short form.
 fn ways_to(level: Level, study: Study) -> List<Text> {
@@ -52,8 +52,11 @@ test "an activity that no category covers is dropped, unless it's the only one" 
   expect suggest(samples.tables(), study).is_empty()
 }
 
-test "a redesign is a valid study, has its level, and needs all its changes" (sketch: StudySketch) {
-  tables = samples.tables()
+test "a redesign is a valid study, has its level, and needs all its changes" (
+  sketch: StudySketch,
+  categories: List<CategorySketch>,
+) {
+  tables = each(samples.tables(), worlds.tables(categories))
   study = worlds.study(sketch)
   for redesign in suggest(tables, study) {
     redesign.study.check(tables)
@@ -67,8 +70,11 @@ test "a redesign is a valid study, has its level, and needs all its changes" (sk
   }
 }
 
-test "the lowest level that any design could have is offered" (sketch: StudySketch) {
-  tables = samples.tables()
+test "the lowest level that any design could have is offered" (
+  sketch: StudySketch,
+  categories: List<CategorySketch>,
+) {
+  tables = each(samples.tables(), worlds.tables(categories))
   study = worlds.study(sketch)
   lowest = suggest(tables, study).last()?.level else model.study_level(tables, study)
   expect lowest == model.lowest_possible_level(tables, study)

@@ -1,6 +1,8 @@
+import ./model
 import ./names { NameError }
 import ./samples
 import ./study { StudyError }
+import ./worlds { StudySketch }
 
 test "a review says who can connect which answers to names, and how" {
   found = review(samples.tables(), samples.study())
@@ -36,4 +38,33 @@ test "a review checks both the tables and the study" {
   study = samples.study()
   expect review(Tables { ..tables, features: Set() }, study) fails NameError.unknown(..)
   expect review(tables, Study { ..study, activities: Map() }) fails StudyError.no_activities
+}
+
+test "every connection is listed, and its team can really make its joins" (sketch: StudySketch) {
+  tables = samples.tables()
+  study = worlds.study(sketch)
+  listed = review(tables, study).connections
+  for name, _ in study.files {
+    is_used = study.activities.any((_, activity) => activity.files.has(name))
+    for team in study.teams {
+      is_expected = is_used and model.can_name(tables.fields, study.files, team, name)
+      expect listed.count(found => found.team == team and found.file == name)
+        == if is_expected { 1 } else { 0 }
+    }
+  }
+
+  for connection in listed {
+    var at = connection.file
+    for join in connection.joins {
+      for end in [study.files[at], study.files[join.file]] {
+        expect end.holders.has(connection.team)
+        expect end.codes.has(join.key) or (join.key == "device_id" and end.fields.has(join.key))
+      }
+
+      at = join.file
+    }
+
+    expect not connection.identifying_fields.is_empty()
+    expect connection.identifying_fields.all(field => study.files[at].fields.has(field))
+  }
 }

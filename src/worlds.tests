@@ -1,6 +1,7 @@
 // Small generated studies. They have few names, so that files often share teams and keys.
+import ./samples
 import ./study { Activity, File, Group, Study }
-import ./tables { SomeNames }
+import ./tables { Category, Exposure, Level, SomeNames, Tables }
 
 pub type Team = lab | clinic | registry
 pub type Code = pid | sid | vid
@@ -86,4 +87,33 @@ pub fn study(sketch: StudySketch) -> Study {
     files: files(file_sketches),
     activities,
   }
+}
+
+pub data CategorySketch {
+  is_exempt: Bool,
+  missing_kind: ActivityKind,
+  allows_adults: Bool,
+  allows_children: Bool,
+  feature: Feature?,
+  max_exposure: Exposure,
+}
+
+// Returns the example tables, with these categories in place of theirs.
+pub fn tables(sketches: [CategorySketch]) -> Tables {
+  var tables = samples.tables()
+  tables.categories.clear()
+  for at, sketch in sketches.first_items(4) {
+    var populations = Set<Text>()
+    if sketch.allows_adults { populations.add("adults") }
+    if sketch.allows_children { populations.add("children") }
+    tables.categories["c{at}"] = Category {
+      level: if sketch.is_exempt { Level.exempt } else { Level.limited },
+      activity_kinds: tables.activity_kinds.filter(kind => kind != sketch.missing_kind.name),
+      populations,
+      features: Set.of([sketch.feature].filter_map(feature => "{try feature}")),
+      max_exposure: sketch.max_exposure,
+    }
+  }
+
+  tables
 }

@@ -77,16 +77,7 @@ pub fn assess(tables: Tables, study: Study, links: Links) -> List<Finding> {
   claim result.map(finding => finding.activity) == study.activities.keys()
   claim every finding in result { is_right(tables, study, finding) }
 
-  var findings = List<Finding>()
-  for at, name in study.activities.keys() {
-    invariant findings.size == at
-    invariant every i in 0..at { findings[i].activity == study.activities.keys()[i] }
-    invariant every finding in findings { is_right(tables, study, finding) }
-
-    findings.push(assess_activity(tables, study, links, name))
-  }
-
-  findings
+  study.activities.keys().map(name => assess_activity(tables, study, links, name))
 }
 
 pub fn study_level(findings: [Finding]) -> Level {

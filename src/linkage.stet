@@ -69,10 +69,8 @@ pub fn trace_links(fields: Fields, files: Map<Text, File>) -> Links {
 
   // The links are kept in the order that they were found, so they serve as the search's queue.
   while next < links.size {
-    invariant 0 <= next <= links.size
+    // Every link found is real, and each one before `next` has had all of its keys followed.
     invariant has_named_files(fields, files, links) and is_sound(fields, files, links)
-    invariant lists_only_keyed_files(fields, files, unfollowed)
-    invariant misses_no_keyed_file(fields, files, unfollowed, links)
     invariant every at in 0..next { is_followed(fields, files, unfollowed, links.key_at(at)) }
 
     holding = copy links.key_at(next)
@@ -229,7 +227,6 @@ fn link_new(edit links: Links, team: Text, names: Set<Text>, link: Link) {
   }
 
   for name in names {
-    invariant extends(links, old links)
     invariant every other: Holding {
       if (old links).has(other)
           or other.team != team

@@ -125,10 +125,5 @@ proof fn exact_when_closed_and_sound(fields: Fields, files: Map<Text, File>, lin
     } by {
       closed_links_miss_nothing(fields, files, links, holding, limit.joins)
     }
-
-    if links.get(holding) is some(link) {
-      limit = JoinLimit { joins: link.joins() }
-      prove joins_within(fields, files, holding.team, holding.file, limit.joins)
-    }
   }
 }

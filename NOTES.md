@@ -20,4 +20,23 @@ SPEC.md is a brief. Each question has the answer that the program gives today.
 3. No activity escapes full review unless it meets every condition of an exemption category.
 4. Each required form is listed exactly once per participant group, and no other form is listed.
 5. A suggested redesign really gives the level that it promises.
-6. A misspelled or missing part of a description is refused, and never lowers the level.
+6. A description with an undeclared name or a missing part is refused, and gets no level.
+
+## Other rules
+- Names are compared exactly, and have to be declared. A blank name is refused, and so are two
+  declared names that differ only in case or in the spaces around them.
+- A code can't have the name of a field in the tables, since that could hide an identifier.
+- A study needs an activity, an activity a group, a group a population, and a file a holder. An
+  activity may have no files.
+- Every group has to be in an activity, and so does every file with a sensitive or ordinary field. A
+  key or a contact list doesn't, and the report only says who can identify the activities' files.
+- A category's level can't be full. A form needs a trigger, and a trigger's lists can't be empty.
+- A group that sets off no trigger is listed with no forms.
+- For each lower level there are up to five redesigns, the nearest level first: separate the files,
+  cut the links, remove the names, remove the sensitive fields, or narrow the activities. Each needs
+  all of its changes, but may not be the smallest possible.
+- A redesign drops an activity only if no category at that level could take it with any one of its
+  groups, and never drops them all. It never splits a group or changes an activity's kind.
+- A redesign may hand a key to a new custodian, who holds nothing else. It never does so with answers.
+- In the report, a control character in a name is shown as U+FFFD. A category for another kind of
+  activity is reported as just that, and `--json` has its other unmet conditions.

@@ -3,7 +3,7 @@
     "identifying": ["name", "email", "phone", "student_number", "face_video", "genome"],
     "linking": ["device_id", "ip_address"],
     "sensitive": ["drug_use", "mental_health", "immigration_status", "income", "genome"],
-    "ordinary": ["age_band", "opinions", "sleep_hours", "test_score"]
+    "ordinary": ["age_band", "face_video", "opinions", "sleep_hours", "test_score"]
   },
   "activity_kinds": [
     "survey", "interview", "classroom_test", "behavioral_task", "records_review", "blood_draw",

@@ -76,6 +76,7 @@ pub fn review(tables: Tables, study: Study) -> Review {
   links = linkage.trace_links(tables.fields, study.files)
   findings = levels.assess(tables, study, links)
   level = levels.study_level(findings)
+  proof sensitive_files_are_noticed(tables, study, findings)
   Review {
     title: study.title,
     level,
@@ -105,4 +106,24 @@ fn connections(fields: Fields, study: Study, links: Links) -> List<Connection> {
   }
 
   found
+}
+
+// A sensitive file belongs to some activity, and that activity's finding has to account for it.
+proof fn sensitive_files_are_noticed(tables: Tables, study: Study, findings: [Finding]) {
+  require study.is_all_reviewed(tables.fields)
+  require findings.map(finding => finding.activity) == study.activities.keys()
+  require every finding in findings { levels.is_right(tables, study, finding) }
+
+  claim every name: Text {
+    if levels.is_sensitive_identifiable(tables.fields, study.files, name) {
+      any finding in findings { finding.exposure is :sensitive_identifiable }
+    }
+  } by {
+    prove any _, activity in study.activities { activity.files.has(name) }
+    prove every at, activity_name in study.activities.keys() {
+      if study.activities[activity_name].files.has(name) {
+        findings[at].activity == activity_name and findings[at].exposure is :sensitive_identifiable
+      }
+    }
+  }
 }

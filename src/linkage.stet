@@ -69,8 +69,10 @@ pub fn trace_links(fields: Fields, files: Map<Text, File>) -> Links {
 
   // The links are kept in the order that they were found, so they serve as the search's queue.
   while next < links.size {
-    // Every link found is real, and each one before `next` has had all of its keys followed.
+    // Every link found is real.
     invariant has_named_files(fields, files, links) and is_sound(fields, files, links)
+
+    // Each one before `next` has had all of its keys followed, so in the end none is missed.
     invariant every at in 0..next { is_followed(fields, files, unfollowed, links.key_at(at)) }
 
     holding = copy links.key_at(next)

@@ -118,12 +118,5 @@ proof fn sensitive_files_are_noticed(tables: Tables, study: Study, findings: [Fi
     if levels.is_sensitive_identifiable(tables.fields, study.files, name) {
       any finding in findings { finding.exposure is :sensitive_identifiable }
     }
-  } by {
-    prove any _, activity in study.activities { activity.files.has(name) }
-    prove every at, activity_name in study.activities.keys() {
-      if study.activities[activity_name].files.has(name) {
-        findings[at].activity == activity_name and findings[at].exposure is :sensitive_identifiable
-      }
-    }
   }
 }

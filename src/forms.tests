@@ -1,10 +1,9 @@
 import ./linkage
 import ./model
 import ./samples
-import ./worlds { StudySketch }
+import ./worlds { WorldSketch }
 
-fn forms_of(study: Study) -> List<GroupForms> {
-  tables = samples.tables()
+fn forms_of(study: Study, tables: Tables = samples.tables()) -> List<GroupForms> {
   findings = levels.assess(tables, study, linkage.trace_links(tables.fields, study.files))
   required(tables, study, findings, levels.study_level(findings))
 }
@@ -37,11 +36,11 @@ test "a group in an exempt activity gets the forms for the whole study's level" 
   expect forms_of(study)[0].forms == ["signed consent"]
 }
 
-test "forms agree with the model" (sketch: StudySketch) {
-  study = worlds.study(sketch)
-  listed = forms_of(study)
+test "forms agree with the model" (sketch: WorldSketch) {
+  (tables, study) = worlds.world(sketch)
+  listed = forms_of(study, tables)
   expect listed.map(entry => entry.group) == study.groups.keys()
   for entry in listed {
-    expect entry.forms.sorted() == model.sorted_forms(samples.tables(), study, entry.group)
+    expect entry.forms.sorted() == model.sorted_forms(tables, study, entry.group)
   }
 }

@@ -1,6 +1,6 @@
 import ./model
 import ./samples
-import ./worlds { StudySketch }
+import ./worlds { WorldSketch }
 
 fn findings_of(study: Study, tables: Tables = samples.tables()) -> List<Finding> {
   assess(tables, study, linkage.trace_links(tables.fields, study.files))
@@ -48,11 +48,11 @@ test "with no categories, everything needs full review" {
   expect findings_of(samples.study(), tables).all(finding => finding.level == :full)
 }
 
-test "levels agree with the model" (sketch: StudySketch) {
-  tables = samples.tables()
-  study = worlds.study(sketch)
+test "levels agree with the model" (sketch: WorldSketch) {
+  (tables, study) = worlds.world(sketch)
+  tables.check()
   study.check(tables)
-  findings = findings_of(study)
+  findings = findings_of(study, tables)
   expect findings.map(finding => finding.activity) == study.activities.keys()
   for finding in findings {
     activity = study.activities[finding.activity]

@@ -1,6 +1,6 @@
 import ./model
 import ./samples
-import ./worlds { FileSketch, Team }
+import ./worlds { FieldSketch, FileSketch, Team }
 
 fn route_in(files: Map<Text, File>, team: Str, file: Str) -> List<Join>? {
   route(trace_links(samples.tables().fields, files), Holding { team, file })
@@ -45,8 +45,11 @@ test "a long chain is followed, even if it's declared from the far end" {
   expect route_in(files, "lab", "f1000")?.size == 1000
 }
 
-test "agrees with merging each team's files" (sketches: List<FileSketch>) {
-  fields = samples.tables().fields
+test "agrees with merging each team's files" (
+  sketches: List<FileSketch>,
+  reclassed: List<FieldSketch>,
+) {
+  fields = each(samples.tables().fields, worlds.fields(reclassed))
   files = worlds.files(sketches.first_items(8))
   links = trace_links(fields, files)
   for team in Team.all {

@@ -1,6 +1,6 @@
 import ./model
 import ./samples
-import ./worlds { CategorySketch, StudySketch }
+import ./worlds { WorldSketch }
 
 // Returns the changes of each redesign that gives this level, in a short form.
 fn ways_to(level: Level, study: Study) -> List<Text> {
@@ -52,12 +52,8 @@ test "an activity that no category covers is dropped, unless it's the only one" 
   expect suggest(samples.tables(), study).is_empty()
 }
 
-test "a redesign is a valid study, has its level, and needs all its changes" (
-  sketch: StudySketch,
-  categories: List<CategorySketch>,
-) {
-  tables = each(samples.tables(), worlds.tables(categories))
-  study = worlds.study(sketch)
+test "a redesign is a valid study, has its level, and needs all its changes" (sketch: WorldSketch) {
+  (tables, study) = worlds.world(sketch)
   for redesign in suggest(tables, study) {
     redesign.study.check(tables)
     expect model.study_level(tables, redesign.study) == redesign.level
@@ -70,12 +66,8 @@ test "a redesign is a valid study, has its level, and needs all its changes" (
   }
 }
 
-test "the lowest level that any design could have is offered" (
-  sketch: StudySketch,
-  categories: List<CategorySketch>,
-) {
-  tables = each(samples.tables(), worlds.tables(categories))
-  study = worlds.study(sketch)
+test "the lowest level that any design could have is offered" (sketch: WorldSketch) {
+  (tables, study) = worlds.world(sketch)
   lowest = suggest(tables, study).last()?.level else model.study_level(tables, study)
   expect lowest == model.lowest_possible_level(tables, study)
 }

@@ -2,7 +2,7 @@ import ./model
 import ./names { NameError }
 import ./samples
 import ./study { StudyError }
-import ./worlds { StudySketch }
+import ./worlds { WorldSketch }
 
 test "a review says who can connect which answers to names, and how" {
   found = review(samples.tables(), samples.study())
@@ -40,9 +40,8 @@ test "a review checks both the tables and the study" {
   expect review(tables, Study { ..study, activities: Map() }) fails StudyError.no_activities
 }
 
-test "every connection is listed, and its team can really make its joins" (sketch: StudySketch) {
-  tables = samples.tables()
-  study = worlds.study(sketch)
+test "every connection is listed, and its team can really make its joins" (sketch: WorldSketch) {
+  (tables, study) = worlds.world(sketch)
   listed = review(tables, study).connections
   for name, _ in study.files {
     is_used = study.activities.any((_, activity) => activity.files.has(name))
@@ -58,7 +57,8 @@ test "every connection is listed, and its team can really make its joins" (sketc
     for join in connection.joins {
       for end in [study.files[at], study.files[join.file]] {
         expect end.holders.has(connection.team)
-        expect end.codes.has(join.key) or (join.key == "device_id" and end.fields.has(join.key))
+        expect end.codes.has(join.key)
+          or end.fields.intersection(tables.fields.linking).has(join.key)
       }
 
       at = join.file

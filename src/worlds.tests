@@ -1,13 +1,13 @@
-// Small generated studies. They have few names, so that files often share teams and keys.
+// Small generated studies and tables. With so few names, files often share teams and keys.
 import ./samples
 import ./study { Activity, File, Group, Study }
-import ./tables { Category, Exposure, Level, SomeNames, Tables }
+import ./tables { Category, Exposure, Fields, Level, SomeNames, Tables, Trigger }
 
 pub type Team = lab | clinic | registry
 pub type Code = pid | sid | vid
-pub type Field = name | email | genome | device_id | drug_use | opinions
+pub type Field = name | email | genome | device_id | drug_use | income | opinions
 
-pub data FileSketch { field: Field?, other_field: Field?, codes: List<Code>, holders: (Team, Team) }
+pub data FileSketch { fields: List<Field>, codes: List<Code>, holders: (Team, Team, Team?) }
 
 pub fn some_names(names: [Str]) -> SomeNames { Set.of(names.map(name => Text(name))) }
 
@@ -15,11 +15,11 @@ pub fn some_names(names: [Str]) -> SomeNames { Set.of(names.map(name => Text(nam
 pub fn files(sketches: [FileSketch]) -> Map<Text, File> {
   var files = Map<Text, File>()
   for at, sketch in sketches {
-    fields = [sketch.field, sketch.other_field].filter_map(field => field)
+    (first, second, third) = sketch.holders
     files["f{at}"] = File {
-      fields: Set.of(fields.map(field => "{field}")),
+      fields: Set.of(sketch.fields.first_items(3).map(field => "{field}")),
       codes: Set.of(sketch.codes.first_items(2).map(code => "{code}")),
-      holders: some_names([sketch.holders.0.name, sketch.holders.1.name]),
+      holders: some_names([first.name, second.name, (third else first).name]),
     }
   }
 
@@ -27,6 +27,7 @@ pub fn files(sketches: [FileSketch]) -> Map<Text, File> {
 }
 
 pub type ActivityKind = survey | classroom_test | records_review | blood_draw | drug_trial
+pub type Population = adults | children | prisoners
 pub type Feature = recording | deception
 
 pub table GroupName | population: Str | other_population: Str {
@@ -38,20 +39,20 @@ pub table GroupName | population: Str | other_population: Str {
 
 pub data ActivitySketch {
   kind: ActivityKind,
-  groups: (GroupName, GroupName?),
-  feature: Feature?,
+  groups: (GroupName, List<GroupName>),
+  features: List<Feature>,
   files: List<FileSketch>,
   shares_first_file: Bool,
 }
 
 pub data StudySketch { first: ActivitySketch, others: List<ActivitySketch>, keys: List<FileSketch> }
 
-// Builds a study that the example tables accept. The activities are named a0, a1 and so on.
-pub fn study(sketch: StudySketch) -> Study {
+// Builds a study that these tables accept. The activities are named a0, a1 and so on.
+pub fn study(sketch: StudySketch, tables: Tables) -> Study {
   var activities = Map<Text, Activity>(), groups = Map<Text, Group>()
   var file_sketches = List<FileSketch>()
   for at, activity in [sketch.first] + sketch.others.first_items(2) {
-    members = [activity.groups.0, activity.groups.1 else activity.groups.0]
+    members = [activity.groups.0] + activity.groups.1.first_items(3)
     for group in members {
       groups[group.name] = Group {
         populations: some_names([group.population, group.other_population]),
@@ -68,15 +69,16 @@ pub fn study(sketch: StudySketch) -> Study {
     activities["a{at}"] = Activity {
       kind: activity.kind.name,
       groups: some_names(members.map(group => group.name)),
-      features: Set.of([activity.feature].filter_map(feature => "{try feature}")),
+      features: Set.of(activity.features.first_items(2).map(feature => "{feature}")),
       files: own_files,
     }
   }
 
   // These belong to no activity, so they can't have answers.
+  answers = tables.fields.sensitive.union(tables.fields.ordinary)
   for key in sketch.keys.first_items(3) {
-    field: Field? = if key.field is some(:name | :email | :device_id) { key.field } else { none }
-    file_sketches.push(FileSketch { ..key, field, other_field: none })
+    fields = key.fields.filter(field => not answers.has(field.name))
+    file_sketches.push(FileSketch { ..key, fields })
   }
 
   Study {
@@ -89,31 +91,97 @@ pub fn study(sketch: StudySketch) -> Study {
   }
 }
 
+pub type Class = identifying | linking | sensitive | ordinary
+
+pub data FieldSketch { field: Field, classes: (Class, List<Class>) }
+
 pub data CategorySketch {
   is_exempt: Bool,
   missing_kind: ActivityKind,
-  allows_adults: Bool,
-  allows_children: Bool,
-  feature: Feature?,
+  missing_populations: List<Population>,
+  features: List<Feature>,
   max_exposure: Exposure,
 }
 
-// Returns the example tables, with these categories in place of theirs.
-pub fn tables(sketches: [CategorySketch]) -> Tables {
-  var tables = samples.tables()
-  tables.categories.clear()
-  for at, sketch in sketches.first_items(4) {
-    var populations = Set<Text>()
-    if sketch.allows_adults { populations.add("adults") }
-    if sketch.allows_children { populations.add("children") }
-    tables.categories["c{at}"] = Category {
-      level: if sketch.is_exempt { Level.exempt } else { Level.limited },
-      activity_kinds: tables.activity_kinds.filter(kind => kind != sketch.missing_kind.name),
-      populations,
-      features: Set.of([sketch.feature].filter_map(feature => "{try feature}")),
-      max_exposure: sketch.max_exposure,
-    }
+// A list that's empty is left out of the trigger.
+pub data TriggerSketch {
+  populations: List<Population>,
+  activity_kinds: List<ActivityKind>,
+  features: List<Feature>,
+  min_exposure: Exposure,
+  levels: (Level, Level),
+}
+
+pub data TablesSketch {
+  reclassed: List<FieldSketch>,
+  categories: List<CategorySketch>,
+  forms: List<(TriggerSketch, List<TriggerSketch>)>,
+}
+
+// Returns the example tables with some fields in other classes, and with these categories and forms
+// in place of theirs.
+pub fn tables(sketch: TablesSketch) -> Tables {
+  var tables = Tables { ..samples.tables(), categories: Map(), forms: Map() }
+  tables.fields = fields(sketch.reclassed)
+  for at, drawn in sketch.categories.first_items(4) {
+    tables.categories["c{at}"] = category(drawn, tables)
+  }
+
+  for at, (first, others) in sketch.forms.first_items(3) {
+    tables.forms["form {at}"] = ([first] + others.first_items(2)).map(drawn => trigger(drawn))
   }
 
   tables
+}
+
+// Returns the example's fields, with these ones moved to other classes.
+pub fn fields(reclassed: [FieldSketch]) -> Fields {
+  var fields = samples.tables().fields
+  for sketch in reclassed.first_items(4) {
+    classes = [sketch.classes.0] + sketch.classes.1.first_items(3)
+    set_member(edit fields.identifying, sketch.field, classes.has(:identifying))
+    set_member(edit fields.linking, sketch.field, classes.has(:linking))
+    set_member(edit fields.sensitive, sketch.field, classes.has(:sensitive))
+    set_member(edit fields.ordinary, sketch.field, classes.has(:ordinary))
+  }
+
+  fields
+}
+
+fn set_member(edit class: Set<Text>, field: Field, is_member: Bool) {
+  if is_member { class.add(field.name) } else { class.swap_remove(field.name) }
+}
+
+fn category(sketch: CategorySketch, tables: Tables) -> Category {
+  missing = Set.of(sketch.missing_populations.first_items(3).map(population => "{population}"))
+  Category {
+    level: if sketch.is_exempt { Level.exempt } else { Level.limited },
+    activity_kinds: tables.activity_kinds.filter(kind => kind != sketch.missing_kind.name),
+    populations: tables.populations.difference(missing),
+    features: Set.of(sketch.features.first_items(2).map(feature => "{feature}")),
+    max_exposure: sketch.max_exposure,
+  }
+}
+
+fn trigger(sketch: TriggerSketch) -> Trigger {
+  (one, other) = sketch.levels
+  Trigger {
+    populations: condition(sketch.populations.map(population => "{population}")),
+    activity_kinds: condition(sketch.activity_kinds.map(kind => "{kind}")),
+    features: condition(sketch.features.map(feature => "{feature}")),
+    min_exposure: sketch.min_exposure,
+    min_level: if one.rank < other.rank { one } else { other },
+    max_level: if one.rank < other.rank { other } else { one },
+  }
+}
+
+fn condition(names: [Text]) -> SomeNames? { SomeNames.of(Set.of(names.first_items(2))) }
+
+pub data WorldSketch { study: StudySketch, tables: TablesSketch }
+
+// Returns tables and a study that they accept. A test that calls this runs twice for each sketch:
+// by the example tables, and by drawn ones.
+pub fn world(sketch: WorldSketch) -> (Tables, Study) {
+  chosen = each(samples.tables(), tables(sketch.tables))
+  (chosen, study(sketch.study, chosen))
 }

@@ -16,12 +16,14 @@ pub data CategoryTest { category: Text, level: Level, unmet: Unmet? }
 // What was found about one activity. There's a test for each category, in the tables' order.
 pub data Finding { activity: Text, level: Level, exposure: Exposure, tests: List<CategoryTest> }
 
-// The rule for a finding: its exposure is the activity's, and its level is the lowest of the
-// categories that the activity qualifies for, or full if there are none.
+// The rule for a finding: its exposure is the activity's, it has the right verdict on every
+// category, and its level is the lowest of those that it qualifies for, or full if there are none.
 pub spec fn is_right(tables: Tables, study: Study, finding: Finding) -> Bool {
   activity = study.activities.get(finding.activity) else return false
   exposure = finding.exposure
   is_exposure_of(tables.fields, study.files, activity, exposure)
+    and finding.tests.map(tested => tested.category) == tables.categories.keys()
+    and (every tested in finding.tests { is_right_test(tables, study, activity, exposure, tested) })
     and (every _, category in tables.categories {
       if qualifies(study, activity, exposure, category) {
         finding.level.rank <= category.level.rank
@@ -30,6 +32,35 @@ pub spec fn is_right(tables: Tables, study: Study, finding: Finding) -> Bool {
     and (finding.level is :full or any _, category in tables.categories {
       qualifies(study, activity, exposure, category) and category.level == finding.level
     })
+}
+
+// The rule for a verdict: it says that the activity qualifies if it does, and otherwise names just
+// the conditions that it misses.
+pub spec fn is_right_test(
+  tables: Tables,
+  study: Study,
+  activity: Activity,
+  exposure: Exposure,
+  tested: CategoryTest,
+) -> Bool {
+  opaque
+
+  category = tables.categories.get(tested.category) else return false
+  tested.level == category.level
+    and (tested.unmet is none) == qualifies(study, activity, exposure, category)
+    and if tested.unmet is some(unmet) {
+      unmet.activity_kind == (not category.activity_kinds.has(activity.kind))
+        and unmet.exposure == (exposure.rank > category.max_exposure.rank)
+        and (every feature: Text {
+          unmet.features.has(feature)
+            == (activity.features.has(feature) and not category.features.has(feature))
+        })
+        and every population: Text {
+          unmet.populations.has(population)
+            == (not category.populations.has(population)
+              and any group in activity.groups { study.group_has(group, population) })
+        }
+    }
 }
 
 pub spec fn is_exposure_of(
@@ -97,6 +128,7 @@ fn assess_activity(tables: Tables, study: Study, links: Links, name: Text) -> Fi
   populations = study.populations_in(activity)
   var level = Level.full, tests = List<CategoryTest>()
   for category_name, category in tables.categories {
+    invariant every tested in tests { is_right_test(tables, study, activity, exposure, tested) }
     invariant every done, other in tables.categories {
       if not _rest.has(done) and qualifies(study, activity, exposure, other) {
         level.rank <= other.level.rank
@@ -158,6 +190,16 @@ fn unmet_conditions(
       and exposure.rank <= category.max_exposure.rank
       and category.features.has_all(activity.features)
       and category.populations.has_all(populations))
+  claim if result is some(unmet) {
+    unmet.activity_kind == (not category.activity_kinds.has(activity.kind))
+      and unmet.exposure == (exposure.rank > category.max_exposure.rank)
+      and every name: Text {
+        unmet.features.has(name)
+            == (activity.features.has(name) and not category.features.has(name))
+          and unmet.populations.has(name)
+            == (populations.has(name) and not category.populations.has(name))
+      }
+  }
 
   unmet = Unmet {
     activity_kind: not category.activity_kinds.has(activity.kind),

@@ -48,7 +48,7 @@ test "with no categories, everything needs full review" {
   expect findings_of(samples.study(), tables).all(finding => finding.level == :full)
 }
 
-test "levels agree with the model" (sketch: WorldSketch) {
+test "verdicts and levels agree with the model" (sketch: WorldSketch) {
   (tables, study) = worlds.world(sketch)
   tables.check()
   study.check(tables)
@@ -57,6 +57,7 @@ test "levels agree with the model" (sketch: WorldSketch) {
   for finding in findings {
     activity = study.activities[finding.activity]
     expect finding.exposure == model.exposure(tables, study, activity)
+    expect finding.tests == model.verdicts(tables, study, activity)
     expect finding.level == model.activity_level(tables, study, activity)
   }
 

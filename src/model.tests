@@ -1,4 +1,5 @@
 // A slow, plain version of the rules, written from SPEC.md. It calls none of the library's code.
+import ./levels { CategoryTest, Unmet }
 import ./study { Activity, File, Study }
 import ./tables { Exposure, Fields, Level, Tables }
 
@@ -29,6 +30,30 @@ pub fn exposure(tables: Tables, study: Study, activity: Activity) -> Exposure {
   }
 
   if named.is_empty() { :deidentified } else { :identifiable }
+}
+
+// Says how the activity fares against each category. Names are in the order that they first appear.
+pub fn verdicts(tables: Tables, study: Study, activity: Activity) -> List<CategoryTest> {
+  var populations = List<Text>()
+  for group in activity.groups {
+    for population in study.groups[group].populations { populations.push_unique(population) }
+  }
+
+  tables.categories.map((name, category) => {
+    unmet = Unmet {
+      activity_kind: not category.activity_kinds.has(activity.kind),
+      populations: populations.filter(population => not category.populations.has(population)),
+      features: activity.features.keys().filter(feature => not category.features.has(feature)),
+      exposure: Int(exposure(tables, study, activity)) > Int(category.max_exposure),
+    }
+
+    nothing = Unmet { activity_kind: false, populations: [], features: [], exposure: false }
+    CategoryTest {
+      category: name,
+      level: category.level,
+      unmet: if unmet == nothing { none } else { unmet },
+    }
+  })
 }
 
 pub fn activity_level(tables: Tables, study: Study, activity: Activity) -> Level {

@@ -60,9 +60,21 @@ pub spec fn is_exact(fields: Fields, files: Map<Text, File>, links: Links) -> Bo
   }
 }
 
+// Each link is a real step toward names, and the file that it leads to has a link of its own.
+pub spec fn has_real_steps(fields: Fields, files: Map<Text, File>, links: Links) -> Bool {
+  every holding, link in links {
+    holds(files, holding.team, holding.file) and match link {
+      :has_names => names_people(fields, files, holding.file)
+      :joined(key, nearer, _) => has_key(fields, files, holding.file, key)
+        and has_key(fields, files, nearer, key)
+        and links.has(Holding { team: holding.team, file: nearer })
+    }
+  }
+}
+
 // Searches outward from the files that have names, so each link leads to them by the fewest joins.
 pub fn trace_links(fields: Fields, files: Map<Text, File>) -> Links {
-  claim is_exact(fields, files, result)
+  claim is_exact(fields, files, result) and has_real_steps(fields, files, result)
 
   var links = links_of_named_files(fields, files)
   var unfollowed = files_by_key(fields, files), next = 0
@@ -268,11 +280,53 @@ pub fn is_linked(links: Links, name: Text, file: File) -> Bool {
 // One join on the way to names: by this key, to this file.
 pub data Join { key: Text, file: Text }
 
+// The rule for a route: the team holds every file on it, each join is by a key that both of its
+// files have, and the last file has names.
+pub spec fn is_route(
+  fields: Fields,
+  files: Map<Text, File>,
+  start: Holding,
+  joins: [Join],
+) -> Bool {
+  holds(files, start.team, start.file)
+    and names_people(fields, files, file_after(start.file, joins, joins.size))
+    and every at, join in joins {
+      holds(files, start.team, join.file)
+        and has_key(fields, files, file_after(start.file, joins, at), join.key)
+        and has_key(fields, files, join.file, join.key)
+    }
+}
+
+// The file that a route has reached after this many of its joins.
+pub spec fn file_after(start: Text, joins: [Join], count: Int) -> Text {
+  if 0 < count <= joins.size { joins[count - 1].file } else { start }
+}
+
 // Returns the joins that lead from the holding to a file with names, or none if its team has no
 // way.
 pub fn route(links: Links, holding: Holding) -> List<Join>? {
+  claim (result is not none) == links.has(holding)
+  claim every fields: Fields, files: Map<Text, File> {
+    if has_real_steps(fields, files, links) and result is some(joins) {
+      is_route(fields, files, holding, joins)
+    }
+  }
+
   var link = try links.get(holding), joins = List<Join>()
   while link is :joined(key, nearer, _) {
+    invariant links.get(Holding {
+      team: holding.team,
+      file: file_after(holding.file, joins, joins.size),
+    }) == link
+
+    invariant every at, join in joins {
+      links.has(Holding { team: holding.team, file: join.file })
+        and links.get(Holding { team: holding.team, file: file_after(holding.file, joins, at) })
+          is some(:joined(by_key, to_file, _))
+        and by_key == join.key
+        and to_file == join.file
+    }
+
     joins.push(Join { key, file: nearer })
     link = links[Holding { team: holding.team, file: nearer }]
   }

@@ -4,8 +4,10 @@ import ./forms { GroupForms }
 import ./levels { Finding }
 import ./linkage { Holding, Join, Links }
 import ./redesigns { Redesign }
-import ./study { Study }
+import ./study { File, Study }
 import ./tables { Fields, Level, Tables }
+
+part proofs/review
 
 // A file of some activity that a team can connect to names.
 pub data Connection {
@@ -27,6 +29,45 @@ pub data Review {
 
 pub Review is Json
 
+// The rule: each team that can join an activity's file to names is listed once with that file, and
+// no other is.
+pub spec fn are_right_connections(fields: Fields, study: Study, listed: [Connection]) -> Bool {
+  opaque
+
+  (every connection in listed { is_right_connection(fields, study.files, connection) })
+    and every team: Text, file: Text {
+      times_listed(listed, team, file)
+        == if study.uses_file(file) and linkage.can_join(fields, study.files, team, file) {
+          1
+        } else {
+          0
+        }
+    }
+}
+
+pub spec fn times_listed(listed: [Connection], team: Text, file: Text) -> Int {
+  listed.count(connection => connection.team == team and connection.file == file)
+}
+
+// A connection has a real route, every sensitive field where it starts, every identifying field
+// where it ends, and no other fields.
+pub spec fn is_right_connection(
+  fields: Fields,
+  files: Map<Text, File>,
+  connection: Connection,
+) -> Bool {
+  joins = connection.joins
+  start = files.get(connection.file) else return false
+  end = files.get(linkage.file_after(connection.file, joins, joins.size)) else return false
+  linkage.is_route(fields, files, Holding { team: connection.team, file: connection.file }, joins)
+    and every field: Text {
+      connection.sensitive_fields.has(field)
+          == (start.fields.has(field) and fields.sensitive.has(field))
+        and connection.identifying_fields.has(field)
+          == (end.fields.has(field) and fields.identifying.has(field))
+    }
+}
+
 // Fails if the tables or the study have a mistake in them.
 pub fn review(tables: Tables, study: Study) -> Review {
   // Every activity is assessed by the rules, and the study's level is the highest of theirs.
@@ -35,6 +76,11 @@ pub fn review(tables: Tables, study: Study) -> Review {
       and (every finding in result.activities { levels.is_right(tables, study, finding) })
       and (every finding in result.activities { finding.level.rank <= result.level.rank })
       and any finding in result.activities { finding.level == result.level }
+  }
+
+  // It says just who can connect which answers to names, and how.
+  claim if succeeds {
+    are_right_connections(tables.fields, study, result.connections)
   }
 
   // Every group is listed, with each form that it needs exactly once.
@@ -77,6 +123,7 @@ pub fn review(tables: Tables, study: Study) -> Review {
   findings = levels.assess(tables, study, links)
   level = levels.study_level(findings)
   proof sensitive_files_are_noticed(tables, study, findings)
+  proof only_allowed_people_escape(tables, study, findings)
   Review {
     title: study.title,
     level,
@@ -88,35 +135,64 @@ pub fn review(tables: Tables, study: Study) -> Review {
 }
 
 fn connections(fields: Fields, study: Study, links: Links) -> List<Connection> {
+  proved require linkage.is_exact(fields, study.files, links)
+  proved require linkage.has_real_steps(fields, study.files, links)
+
+  claim are_right_connections(fields, study, result)
+
   used_files = study.used_files()
   var found = List<Connection>()
   for name, file in study.files {
+    invariant every listed in found { is_right_connection(fields, study.files, listed) }
+    invariant every t: Text, f: Text {
+      times_listed(found, t, f)
+        == if used_files.has(f) and links.has(Holding { team: t, file: f }) and not _rest.has(f) {
+          1
+        } else {
+          0
+        }
+    }
+
     if not used_files.has(name) { continue }
+    spec before = found
     for team in file.holders {
-      joins = linkage.route(links, Holding { team, file: name }) else continue
-      named_file = study.files[joins.last()?.file else name]
-      found.push(Connection {
-        team,
-        file: name,
-        sensitive_fields: file.fields.intersection(fields.sensitive).keys(),
-        identifying_fields: named_file.fields.intersection(fields.identifying).keys(),
-        joins,
-      })
+      invariant every listed in found { is_right_connection(fields, study.files, listed) }
+      invariant every t: Text, f: Text {
+        times_listed(found, t, f)
+          == times_listed(before, t, f)
+            + if f == name and links.has(Holding { team: t, file: f }) and not _rest.has(t) {
+              1
+            } else {
+              0
+            }
+      }
+
+      holding = Holding { team, file: name }
+      joins = linkage.route(links, holding) else continue
+      found.push(connection(fields, study.files, holding, joins))
     }
   }
 
   found
 }
 
-// A sensitive file belongs to some activity, and that activity's finding has to account for it.
-proof fn sensitive_files_are_noticed(tables: Tables, study: Study, findings: [Finding]) {
-  require study.is_all_reviewed(tables.fields)
-  require findings.map(finding => finding.activity) == study.activities.keys()
-  require every finding in findings { levels.is_right(tables, study, finding) }
+fn connection(
+  fields: Fields,
+  files: Map<Text, File>,
+  start: Holding,
+  take joins: List<Join>,
+) -> Connection {
+  proved require linkage.is_route(fields, files, start, joins)
 
-  claim every name: Text {
-    if levels.is_sensitive_identifiable(tables.fields, study.files, name) {
-      any finding in findings { finding.exposure is :sensitive_identifiable }
-    }
+  claim result.team == start.team and result.file == start.file
+  claim is_right_connection(fields, files, result)
+
+  named_file = files[joins.last()?.file else start.file]
+  Connection {
+    team: start.team,
+    file: start.file,
+    sensitive_fields: files[start.file].fields.intersection(fields.sensitive).keys(),
+    identifying_fields: named_file.fields.intersection(fields.identifying).keys(),
+    joins,
   }
 }

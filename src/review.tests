@@ -40,7 +40,9 @@ test "a review checks both the tables and the study" {
   expect review(tables, Study { ..study, activities: Map() }) fails StudyError.no_activities
 }
 
-test "every connection is listed, and its team can really make its joins" (sketch: WorldSketch) {
+test "every connection is listed with its fields, and its team can really make its joins" (
+  sketch: WorldSketch,
+) {
   (tables, study) = worlds.world(sketch)
   listed = review(tables, study).connections
   for name, _ in study.files {
@@ -65,6 +67,9 @@ test "every connection is listed, and its team can really make its joins" (sketc
     }
 
     expect not connection.identifying_fields.is_empty()
-    expect connection.identifying_fields.all(field => study.files[at].fields.has(field))
+    expect connection.identifying_fields
+      == study.files[at].fields.keys().filter(field => tables.fields.identifying.has(field))
+    expect connection.sensitive_fields == study.files[connection.file].fields.keys()
+      .filter(field => tables.fields.sensitive.has(field))
   }
 }

@@ -57,15 +57,18 @@ pub fn File.has_answers(self, fields: Fields) -> Bool {
   @is_sensitive(fields) or @fields.has_any(fields.ordinary)
 }
 
+pub spec fn Study.uses_group(self, name: Text) -> Bool {
+  any _, activity in @activities { activity.groups.has(name) }
+}
+
+pub spec fn Study.uses_file(self, name: Text) -> Bool {
+  any _, activity in @activities { activity.files.has(name) }
+}
+
 pub spec fn Study.is_all_reviewed(self, fields: Fields) -> Bool {
-  (every name, _ in @groups {
-    any _, activity in @activities { activity.groups.has(name) }
-  })
-    and every name, file in @files {
-      if file.has_answers(fields) {
-        any _, activity in @activities { activity.files.has(name) }
-      }
-    }
+  (every name, _ in @groups { @uses_group(name) }) and every name, file in @files {
+    if file.has_answers(fields) { @uses_file(name) }
+  }
 }
 
 // Refuses a description that could be given too low a level because of a slip in it.
@@ -133,9 +136,7 @@ fn Study.check_all_are_reviewed(self, fields: Fields) {
 }
 
 pub fn Study.used_groups(self) -> Set<Text> {
-  claim every name in result {
-    any _, activity in @activities { activity.groups.has(name) }
-  }
+  claim every name: Text { result.has(name) == @uses_group(name) }
 
   var used = Set<Text>()
   for _, activity in @activities { used.add_all(activity.groups) }
@@ -143,9 +144,7 @@ pub fn Study.used_groups(self) -> Set<Text> {
 }
 
 pub fn Study.used_files(self) -> Set<Text> {
-  claim every name in result {
-    any _, activity in @activities { activity.files.has(name) }
-  }
+  claim every name: Text { result.has(name) == @uses_file(name) }
 
   var used = Set<Text>()
   for _, activity in @activities { used.add_all(activity.files) }

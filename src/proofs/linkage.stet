@@ -10,7 +10,7 @@ spec fn has_named_files(fields: Fields, files: Map<Text, File>, links: Links) ->
 }
 
 spec fn is_sound(fields: Fields, files: Map<Text, File>, links: Links) -> Bool {
-  every holding, link in links {
+  has_real_steps(fields, files, links) and every holding, link in links {
     joins_within(fields, files, holding.team, holding.file, link.joins())
   }
 }

@@ -33,10 +33,26 @@ pub NameError is Shown {
   }
 }
 
-// Refuses a blank name, and two that differ only in case or in the spaces around them.
+// No name is blank, and no two differ only in case or in the spaces around them.
+pub spec fn are_distinct(names: [Text]) -> Bool {
+  opaque
+
+  every at, name in names {
+    not unicode.name_key(name).is_empty()
+      and every earlier in names[..at] { unicode.name_key(earlier) != unicode.name_key(name) }
+  }
+}
+
 pub fn check_declared(kind: Kind, names: [Text]) {
+  claim succeeds == are_distinct(names)
+
   var spellings = Map<Text, Text>()
-  for name in names {
+  for at, name in names {
+    invariant are_distinct(names[..at])
+    invariant every key: Text {
+      spellings.has(key) == any earlier in names[..at] { unicode.name_key(earlier) == key }
+    }
+
     key = unicode.name_key(name)
     if key.is_empty() { fail NameError.blank(kind) }
     if spellings.put(key, name) is some(first) { fail NameError.look_alike(kind, first, name) }
@@ -44,6 +60,8 @@ pub fn check_declared(kind: Kind, names: [Text]) {
 }
 
 pub fn check_used(kind: Kind, used: Set<Text>, used_by: Str, is_declared: fn(Str) -> Bool) {
+  claim succeeds == every name in used { is_declared(name) }
+
   for name in used {
     if not is_declared(name) { fail NameError.unknown(kind, name, used_by) }
   }

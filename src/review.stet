@@ -70,6 +70,9 @@ pub spec fn is_right_connection(
 
 // Fails if the tables or the study have a mistake in them.
 pub fn review(tables: Tables, study: Study) -> Review {
+  // A faulty description gets no level, and no other is refused.
+  claim succeeds == (tables.is_valid() and study.is_valid(tables))
+
   // Every activity is assessed by the rules, and the study's level is the highest of theirs.
   claim if succeeds {
     result.activities.map(finding => finding.activity) == study.activities.keys()

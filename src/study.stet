@@ -54,6 +54,8 @@ pub fn File.is_sensitive(self, fields: Fields) -> Bool { @fields.has_any(fields.
 
 // A file with no answers only has names and codes, as a key or a contact list does.
 pub fn File.has_answers(self, fields: Fields) -> Bool {
+  claim result == any field in @fields { fields.sensitive.has(field) or fields.ordinary.has(field) }
+
   @is_sensitive(fields) or @fields.has_any(fields.ordinary)
 }
 
@@ -65,6 +67,48 @@ pub spec fn Study.uses_file(self, name: Text) -> Bool {
   any _, activity in @activities { activity.files.has(name) }
 }
 
+// The rule for a description that can be given a level.
+pub spec fn Study.is_valid(self, tables: Tables) -> Bool {
+  not @activities.is_empty()
+    and @has_distinct_names(tables.fields)
+    and @uses_declared_names(tables)
+    and @is_all_reviewed(tables.fields)
+}
+
+pub spec fn Study.has_distinct_names(self, fields: Fields) -> Bool {
+  opaque
+
+  names.are_distinct(@teams.keys())
+    and names.are_distinct(@codes.keys())
+    and names.are_distinct(@groups.keys())
+    and names.are_distinct(@files.keys())
+    and names.are_distinct(@activities.keys())
+    and every code in @codes {
+      every field in fields.all() { unicode.name_key(code) != unicode.name_key(field) }
+    }
+}
+
+pub spec fn Study.uses_declared_names(self, tables: Tables) -> Bool {
+  opaque
+
+  (every _, group in @groups { tables.populations.has_all(group.populations) })
+    and (every _, file in @files { file.uses_declared_names(self, tables) })
+    and every _, activity in @activities { activity.uses_declared_names(self, tables) }
+}
+
+pub spec fn File.uses_declared_names(self, study: Study, tables: Tables) -> Bool {
+  (every field in @fields { tables.fields.has(field) })
+    and study.codes.has_all(@codes)
+    and study.teams.has_all(@holders)
+}
+
+pub spec fn Activity.uses_declared_names(self, study: Study, tables: Tables) -> Bool {
+  tables.activity_kinds.has(@kind)
+    and tables.features.has_all(@features)
+    and (every group in @groups { study.groups.has(group) })
+    and every file in @files { study.files.has(file) }
+}
+
 pub spec fn Study.is_all_reviewed(self, fields: Fields) -> Bool {
   (every name, _ in @groups { @uses_group(name) }) and every name, file in @files {
     if file.has_answers(fields) { @uses_file(name) }
@@ -73,9 +117,7 @@ pub spec fn Study.is_all_reviewed(self, fields: Fields) -> Bool {
 
 // Refuses a description that could be given too low a level because of a slip in it.
 pub fn Study.check(self, tables: Tables) {
-  claim if succeeds {
-    not @activities.is_empty() and @is_all_reviewed(tables.fields)
-  }
+  claim succeeds == @is_valid(tables)
 
   if @activities.is_empty() { fail StudyError.no_activities }
   @check_declarations(tables)
@@ -84,6 +126,8 @@ pub fn Study.check(self, tables: Tables) {
 }
 
 fn Study.check_declarations(self, tables: Tables) {
+  claim succeeds == @has_distinct_names(tables.fields)
+
   names.check_declared(:team, @teams.keys())
   names.check_declared(:code, @codes.keys())
   names.check_declared(:group, @groups.keys())
@@ -98,11 +142,21 @@ fn Study.check_declarations(self, tables: Tables) {
 }
 
 fn Study.check_references(self, tables: Tables) {
+  claim succeeds == @uses_declared_names(tables)
+
   for name, group in @groups {
+    invariant every done, other in @groups {
+      _rest.has(done) or tables.populations.has_all(other.populations)
+    }
+
     tables.check_populations(group.populations, Kind.group.label(name))
   }
 
   for name, file in @files {
+    invariant every done, other in @files {
+      _rest.has(done) or other.uses_declared_names(self, tables)
+    }
+
     user = Kind.file.label(name)
     names.check_used(:field, file.fields, user, field => tables.fields.has(field))
     names.check_used(:code, file.codes, user, code => @codes.has(code))
@@ -110,6 +164,10 @@ fn Study.check_references(self, tables: Tables) {
   }
 
   for name, activity in @activities {
+    invariant every done, other in @activities {
+      _rest.has(done) or other.uses_declared_names(self, tables)
+    }
+
     user = Kind.activity.label(name)
     tables.check_kinds(Set.of([activity.kind]), user)
     tables.check_features(activity.features, user)
@@ -120,7 +178,7 @@ fn Study.check_references(self, tables: Tables) {
 
 // Only activities are given a level, so people or answers that belong to none would escape review.
 fn Study.check_all_are_reviewed(self, fields: Fields) {
-  claim if succeeds { @is_all_reviewed(fields) }
+  claim succeeds == @is_all_reviewed(fields)
 
   used_groups = @used_groups()
   for name, _ in @groups {

@@ -62,15 +62,52 @@ pub data Tables {
 pub Tables is Json
 
 pub fn Fields.has(self, field: Str) -> Bool {
+  claim result == @all().has(field)
+
   @identifying.has(field) or @linking.has(field) or @sensitive.has(field) or @ordinary.has(field)
 }
 
 pub fn Fields.all(self) -> Set<Text> {
+  claim every field: Text {
+    result.has(field)
+      == (@identifying.has(field)
+        or @linking.has(field)
+        or @sensitive.has(field)
+        or @ordinary.has(field))
+  }
+
   @identifying.union(@linking).union(@sensitive).union(@ordinary)
 }
 
-// Refuses tables in which a name is blank, is declared in two spellings or isn't declared.
+// No name is blank or is declared in two spellings, and every name that's used is declared.
+pub spec fn Tables.is_valid(self) -> Bool {
+  opaque
+
+  names.are_distinct(@fields.all().keys())
+    and names.are_distinct(@activity_kinds.keys())
+    and names.are_distinct(@populations.keys())
+    and names.are_distinct(@features.keys())
+    and names.are_distinct(@categories.keys())
+    and names.are_distinct(@forms.keys())
+    and (every _, category in @categories {
+      @activity_kinds.has_all(category.activity_kinds)
+        and @populations.has_all(category.populations)
+        and @features.has_all(category.features)
+    })
+    and every _, triggers in @forms {
+      every trigger in triggers { @declares_names_in(trigger) }
+    }
+}
+
+pub spec fn Tables.declares_names_in(self, trigger: Trigger) -> Bool {
+  (if trigger.activity_kinds is some(kinds) { @activity_kinds.has_all(kinds) })
+    and (if trigger.populations is some(populations) { @populations.has_all(populations) })
+    and (if trigger.features is some(features) { @features.has_all(features) })
+}
+
 pub fn Tables.check(self) {
+  claim succeeds == @is_valid()
+
   names.check_declared(:field, @fields.all().keys())
   names.check_declared(:activity_kind, @activity_kinds.keys())
   names.check_declared(:population, @populations.keys())
@@ -96,13 +133,19 @@ pub fn Tables.check(self) {
 }
 
 pub fn Tables.check_kinds(self, used: Set<Text>, used_by: Str) {
+  claim succeeds == @activity_kinds.has_all(used)
+
   names.check_used(:activity_kind, used, used_by, name => @activity_kinds.has(name))
 }
 
 pub fn Tables.check_populations(self, used: Set<Text>, used_by: Str) {
+  claim succeeds == @populations.has_all(used)
+
   names.check_used(:population, used, used_by, name => @populations.has(name))
 }
 
 pub fn Tables.check_features(self, used: Set<Text>, used_by: Str) {
+  claim succeeds == @features.has_all(used)
+
   names.check_used(:feature, used, used_by, name => @features.has(name))
 }

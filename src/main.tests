@@ -95,6 +95,76 @@ test "a mistake is reported with its file's name, and gets no level" with scenar
   })
 }
 
+// The path of each part of the example: those at its top, and those of each entry in `lists`.
+fn parts_of(example: json.Tree, lists: [Str]) -> List<List<Text>> {
+  var paths = member_names(example).map(name => List.filled(1, name))
+  for list in lists {
+    entries = example.get(list) else panic("the example has this list")
+    for entry in member_names(entries) {
+      for name in member_names(entries.get(entry) else panic("its name was just listed")) {
+        paths.push([Text(list), entry, name])
+      }
+    }
+  }
+
+  paths
+}
+
+fn member_names(tree: json.Tree) -> List<Text> {
+  :object(members) = tree else panic("only an object has members")
+  members.names
+}
+
+// Runs the command with this part of one file left out, and then with null in its place.
+fn expect_needed(file: Str, example: json.Tree, path: [Text]) {
+  var without = example, with_null = example
+  _ = without.remove_at(path.map(name => name[..]))
+  write_file(file, without.json())
+  expect run_command("tables study") == refused(1, "{file}: {path.join(".")}: is needed")
+
+  _ = with_null.put_at(path.map(name => name[..]), :null)
+  write_file(file, with_null.json())
+  expect run_command("tables study") == refused(1, "{file}: {path.join(".")}: is null")
+}
+
+test "no part of a study can be left out" with scenarios {
+  with_tool(() => {
+    example = json.decode<json.Tree>(samples.study_json)
+    paths = parts_of(example, ["groups", "files", "activities"])
+    expect paths.size == 28
+    for path in paths { expect_needed("study", example, path) }
+  })
+}
+
+test "no part of the tables can be left out, but for a trigger's conditions" with scenarios {
+  with_tool(() => {
+    example = json.decode<json.Tree>(samples.tables_json)
+    paths = parts_of(example, ["categories"])
+    expect paths.size == 31
+    for path in paths { expect_needed("tables", example, path) }
+    for class in ["identifying", "linking", "sensitive", "ordinary"] {
+      expect_needed("tables", example, ["fields", class])
+    }
+  })
+}
+
+// If any of these were accepted, a file or a condition would be ignored.
+test "a misspelled part, a repeated name or a file that's cut off is refused" with scenarios {
+  with_tool(() => {
+    write_file("typo", samples.tables_json.replace(`"max_level"`, `"max_levle"`))
+    expect run_command("typo study") == refused(
+      1,
+      "typo: forms.information sheet[0].max_levle: line 52: max_levle isn't allowed here. Did you mean max_level?",
+    )
+
+    write_file("typo", samples.study_json.replace("device log", "roster"))
+    expect run_command("tables typo") == refused(1, "typo: files.roster: appears twice")
+
+    write_file("typo", samples.study_json.trim_end().trim_suffix("}"))
+    expect run_command("tables typo") == refused(1, "typo: must be JSON, but ends too soon")
+  })
+}
+
 test "a file that can't be read, or a wrong command line, exits with 2" with scenarios {
   with_tool(() => {
     expect run_command("tables x") == refused(2, "x: no such file or folder")

@@ -73,3 +73,81 @@ test "every connection is listed with its fields, and its team can really make i
       .filter(field => tables.fields.sensitive.has(field))
   }
 }
+
+// A mistake that can be made in any study.
+type Slip =
+  | unknown_population
+  | unknown_field
+  | unknown_code
+  | unknown_team
+  | unknown_kind
+  | unknown_feature
+  | unknown_group
+  | unknown_file
+  | unused_group
+  | unreviewed_file
+
+// Makes the slip in one of the study's groups, files or activities, and returns the message that it
+// should get. Returns none if it needs a file and the study has none.
+fn make(slip: Slip, edit study: Study, place: u8) -> Text? {
+  group = Text(study.groups.key_at(place % study.groups.size))
+  activity = Text(study.activities.key_at(place % study.activities.size))
+  file = study.files.keys().get(place % max(study.files.size, 1))
+  match slip {
+    :unknown_population => {
+      study.groups[group].populations.add("x")
+      undeclared("group", group, "population")
+    }
+    :unknown_field => {
+      study.files[try file].fields.add("x")
+      undeclared("file", try file, "field")
+    }
+    :unknown_code => {
+      study.files[try file].codes.add("x")
+      undeclared("file", try file, "code")
+    }
+    :unknown_team => {
+      study.files[try file].holders.add("x")
+      undeclared("file", try file, "team")
+    }
+    :unknown_kind => {
+      study.activities[activity].kind = "x"
+      undeclared("activity", activity, "kind of activity")
+    }
+    :unknown_feature => {
+      study.activities[activity].features.add("x")
+      undeclared("activity", activity, "feature")
+    }
+    :unknown_group => {
+      study.activities[activity].groups.add("x")
+      undeclared("activity", activity, "group")
+    }
+    :unknown_file => {
+      study.activities[activity].files.add("x")
+      undeclared("activity", activity, "file")
+    }
+    :unused_group => {
+      study.groups["x"] = study.groups[group]
+      `group "x" takes part in no activity`
+    }
+    :unreviewed_file => {
+      study.files["x"] = File { ..study.files[try file], fields: Set.of(["test_score"]) }
+      `file "x" has answers, but no activity lists it`
+    }
+  }
+}
+
+fn undeclared(user: Str, name: Str, noun: Str) -> Text {
+  "{user} \"{name}\": \"x\" isn't a declared {noun}"
+}
+
+test "a slip anywhere in a study is refused, and the message says where" (
+  sketch: WorldSketch,
+  slip: Slip,
+  place: u8,
+) {
+  (tables, valid) = worlds.world(sketch)
+  var study = valid
+  expected = make(slip, edit study, place) else return
+  expect (review(tables, study).level.name catch e { "{e}" }) == expected
+}

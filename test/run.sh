@@ -11,3 +11,11 @@ code=0
 [ "$code" = 1 ]
 [ ! -s report ]
 grep -q 'study.json' errors
+
+# A report that couldn't be written mustn't pass for a whole one.
+if [ -w /dev/full ]; then
+  code=0
+  "$PROGRAM" "$examples/tables.json" "$examples/study.json" > /dev/full 2> errors || code=$?
+  [ "$code" = 3 ]
+  grep -q 'the output is incomplete' errors
+fi

@@ -6,6 +6,8 @@ import ./linkage { Holding, Links }
 import ./study { File, Study }
 import ./tables { Category, Fields, Level, Tables }
 
+const most_per_level = 5
+
 // `study` is the study after the changes, and `level` is what it would need.
 pub data Redesign { level: Level, changes: List<Change>, study: Study }
 
@@ -46,6 +48,9 @@ pub fn suggest(tables: Tables, study: Study) -> List<Redesign> {
       revised = changes.apply(tables.fields, study, needed)
       level = level_of(tables, revised)
       if level.rank > target.rank { panic("the changes were chosen to reach the target") }
+
+      // Changes that were chosen for one level can reach a lower one, and take up its places.
+      if found.count(earlier => earlier.level == level) == most_per_level { continue }
       found.push(Redesign { level, changes: needed, study: revised })
     }
   }

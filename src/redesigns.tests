@@ -52,6 +52,24 @@ test "an activity that no category covers is dropped, unless it's the only one" 
   expect suggest(samples.tables(), study).is_empty()
 }
 
+test "a level has at most five redesigns, even if those meant for another level reach it" {
+  var tables = samples.tables(), study = samples.study()
+  study.activities["mood diary"].features = Set.of(["recording", "deception"])
+
+  // Dropping the deception is the first way to limited review, and gets the study exempt too. But
+  // the first way to be exempt is to drop the recording.
+  surveys = tables.categories["minimal-risk procedures"]
+  for (name, level, feature) in [
+    ("minimal-risk procedures", Level.limited, "recording"),
+    ("surveys with deception", Level.exempt, "deception"),
+    ("recorded surveys", Level.exempt, "recording"),
+  ] {
+    tables.categories[name] = Category { ..surveys, level, features: Set.of([Text(feature)]) }
+  }
+
+  expect suggest(tables, study).count(redesign => redesign.level is :exempt) == 5
+}
+
 test "a redesign is a valid study, has its level, and needs all its changes" (sketch: WorldSketch) {
   (tables, study) = worlds.world(sketch)
   for redesign in suggest(tables, study) {

@@ -103,16 +103,23 @@ pub fn sorted_forms(tables: Tables, study: Study, group: Str) -> List<Text> {
   forms
 }
 
-// The lowest level that any design could have. At best, one activity is left, with one of its
-// groups, no features and no data.
+pub fn has_answers(fields: Fields, file: File) -> Bool {
+  file.fields.any(field => fields.sensitive.has(field) or fields.ordinary.has(field))
+}
+
+// The lowest level that any design could have. At best, just one activity is left.
 pub fn lowest_possible_level(tables: Tables, study: Study) -> Level {
+  levels = study.activities.map((_, activity) => lowest_activity_level(tables, study, activity))
+  levels.min_by(level => Int(level)) else :full
+}
+
+// At best, an activity is left with one of its groups, no features and no data.
+pub fn lowest_activity_level(tables: Tables, study: Study, activity: Activity) -> Level {
   var lowest = Level.full
-  for _, activity in study.activities {
-    for group in activity.groups {
-      bare = Activity { ..activity, groups: Set.of([group]), features: Set(), files: Set() }
-      level = activity_level(tables, study, bare)
-      if Int(level) < Int(lowest) { lowest = level }
-    }
+  for group in activity.groups {
+    bare = Activity { ..activity, groups: Set.of([group]), features: Set(), files: Set() }
+    level = activity_level(tables, study, bare)
+    if Int(level) < Int(lowest) { lowest = level }
   }
 
   lowest

@@ -1,5 +1,6 @@
 import ./model
 import ./samples
+import ./study { Group }
 import ./worlds { WorldSketch }
 
 // Returns the changes of each redesign that gives this level, in a short form.
@@ -52,6 +53,25 @@ test "an activity that no category covers is dropped, unless it's the only one" 
   expect suggest(samples.tables(), study).is_empty()
 }
 
+test "ordinary answers stay with the study's teams, even if moving them would do" {
+  var study = samples.study()
+  study.activities["mood diary"].kind = "records_review"
+  study.files["diary entries"].fields.swap_remove("mental_health")
+  study.files["diary entries"].holders = worlds.some_names(["sleep lab"])
+
+  // The roster has answers now too, so the log is the only file that can go to a custodian.
+  study.files["roster"].fields.add("age_band")
+  study.activities["reading test"].files.add("roster")
+  expect ways_to(:exempt, study)[0] == "device log -sleep lab"
+}
+
+test "an activity is kept if a category could take just one of its three groups" {
+  var study = samples.study()
+  study.groups["inmates"] = Group { populations: worlds.some_names(["prisoners"]) }
+  study.activities["mood diary"].groups.add("inmates")
+  expect ways_to(:exempt, study)[0] == "mood diary -pupils, mood diary -inmates, roster -sleep lab"
+}
+
 test "a level has at most five redesigns, even if those meant for another level reach it" {
   var tables = samples.tables(), study = samples.study()
   study.activities["mood diary"].features = Set.of(["recording", "deception"])
@@ -88,4 +108,43 @@ test "the lowest level that any design could have is offered" (sketch: WorldSket
   (tables, study) = worlds.world(sketch)
   lowest = suggest(tables, study).last()?.level else model.study_level(tables, study)
   expect lowest == model.lowest_possible_level(tables, study)
+}
+
+test "redesigns are all different, and come nearest level first, at most five to a level" (
+  sketch: WorldSketch,
+) {
+  (tables, study) = worlds.world(sketch)
+  found = suggest(tables, study)
+  expect found.map(redesign => -Int(redesign.level)).is_sorted()
+  for redesign in found {
+    expect found.count(other => other.level == redesign.level) <= 5
+    expect found.count(other => Set.of(other.changes) == Set.of(redesign.changes)) == 1
+  }
+}
+
+test "a redesign keeps what it can of each activity, and gives no answers away" (
+  sketch: WorldSketch,
+) {
+  (tables, study) = worlds.world(sketch)
+  for redesign in suggest(tables, study) {
+    revised = redesign.study
+    for name, activity in study.activities {
+      if revised.activities.get(name) is some(kept) {
+        expect kept.kind == activity.kind and kept.files == activity.files
+        expect kept.groups.all(group => revised.groups[group] == study.groups[group])
+      } else {
+        expect Int(model.lowest_activity_level(tables, study, activity)) > Int(redesign.level)
+      }
+    }
+
+    for name, file in revised.files {
+      if model.has_answers(tables.fields, study.files[name]) {
+        expect study.files[name].holders.has_all(file.holders)
+      }
+    }
+
+    for custodian in revised.teams.difference(study.teams) {
+      expect revised.files.count((_, file) => file.holders.has(custodian)) == 1
+    }
+  }
 }

@@ -19,12 +19,49 @@ pub type Change =
 
 pub Change is Json { tag = :member("change") }
 
+pub spec fn drops(changes: [Change], activity: Text) -> Bool {
+  any change in changes {
+    change is :drop_activity(whole) and whole.activity == activity
+  }
+}
+
+pub spec fn takes_from(changes: [Change], team: Text, file: Text) -> Bool {
+  any change in changes {
+    change is :remove_holder(holder) and holder.name == team and holder.file == file
+  }
+}
+
+// If the changes leave a file with one of its holders, it keeps that one and gains no other.
+pub spec fn gains_no_holder(study: Study, changes: [Change], revised: Study) -> Bool {
+  every name: Text, team: Text {
+    if study.files.get(name) is some(before)
+        and revised.files.get(name) is some(after)
+        and before.holders.has(team)
+        and not takes_from(changes, team, name) {
+      after.holders.has(team) and before.holders.has_all(after.holders)
+    }
+  }
+}
+
 // Returns the study as it would be after the changes. Each has to name a file or an activity that's
 // still there, and an activity has to keep at least one group.
 pub fn apply(fields: Fields, study: Study, changes: [Change]) -> Study {
+  claim every name: Text {
+    result.activities.has(name) == (study.activities.has(name) and not drops(changes, name))
+  }
+
+  claim gains_no_holder(study, changes, result)
+
   var revised = study
   var team_keys = Set.of(study.teams.map(team => unicode.name_key(team)))
-  for change in changes {
+  for at, change in changes {
+    invariant every name: Text {
+      revised.activities.has(name)
+        == (study.activities.has(name) and not drops(changes[..at], name))
+    }
+
+    invariant gains_no_holder(study, changes, revised)
+
     match change {
       :drop_activity(whole) => revised.activities.retain((name, _) => name != whole.activity)
       :exclude_group(group) => {

@@ -6,6 +6,8 @@ import ./linkage { Holding, Links }
 import ./study { File, Study }
 import ./tables { Category, Fields, Level, Tables }
 
+part proofs/redesigns
+
 const most_per_level = 5
 
 // `study` is the study after the changes, and `level` is what it would need.
@@ -24,11 +26,45 @@ pub spec fn is_right(tables: Tables, study: Study, redesign: Redesign) -> Bool {
   identical(redesign.study, changes.apply(tables.fields, study, redesign.changes))
     and redesign.level == level_of(tables, redesign.study)
     and redesign.level.rank < level_of(tables, study).rank
+    and drops_only_what_it_must(tables, study, redesign)
+    and keeps_answers_with_their_teams(tables.fields, study, redesign.study)
+}
+
+pub spec fn drops_only_what_it_must(tables: Tables, study: Study, redesign: Redesign) -> Bool {
+  not redesign.study.activities.is_empty() and every name: Text {
+    if could_keep(tables, study, name, redesign.level) { redesign.study.activities.has(name) }
+  }
+}
+
+// Whether some category at this level or below could take the activity with one of its groups.
+pub spec fn could_keep(tables: Tables, study: Study, activity: Text, level: Level) -> Bool {
+  any _, category in tables.categories {
+    category.level.rank <= level.rank and could_take(study, activity, category)
+  }
+}
+
+pub spec fn could_take(study: Study, name: Text, category: Category) -> Bool {
+  activity = study.activities.get(name) else return false
+  category.activity_kinds.has(activity.kind) and any group in activity.groups {
+    every population: Text {
+      if study.group_has(group, population) { category.populations.has(population) }
+    }
+  }
+}
+
+// Nobody gets answers that they didn't already hold.
+pub spec fn keeps_answers_with_their_teams(fields: Fields, study: Study, revised: Study) -> Bool {
+  every name, before in study.files {
+    if before.has_answers(fields) and revised.files.get(name) is some(after) {
+      before.holders.has_all(after.holders)
+    }
+  }
 }
 
 // Gives a few redesigns for each lower level that can be reached, the nearest level first.
 pub fn suggest(tables: Tables, study: Study) -> List<Redesign> {
   claim every redesign in result { is_right(tables, study, redesign) }
+  claim every level: Level { result.count(redesign => redesign.level == level) <= 5 }
 
   links = linkage.trace_links(tables.fields, study.files)
   findings = levels.assess(tables, study, links)
@@ -37,9 +73,13 @@ pub fn suggest(tables: Tables, study: Study) -> List<Redesign> {
   var found = List<Redesign>()
   for target in reverse Level.all {
     invariant every redesign in found { is_right(tables, study, redesign) }
+    invariant every level: Level { found.count(redesign => redesign.level == level) <= 5 }
 
     if target.rank >= current.rank { continue }
     for approach in Approach.all {
+      invariant every redesign in found { is_right(tables, study, redesign) }
+      invariant every level: Level { found.count(redesign => redesign.level == level) <= 5 }
+
       proposed = activity_changes(tables, study, findings, target, approach) else continue
       candidates = proposed + data_changes(tables.fields, study, links, approach)
       needed = only_needed(tables, study, candidates, target)
@@ -51,7 +91,9 @@ pub fn suggest(tables: Tables, study: Study) -> List<Redesign> {
 
       // Changes that were chosen for one level can reach a lower one, and take up its places.
       if found.count(earlier => earlier.level == level) == most_per_level { continue }
-      found.push(Redesign { level, changes: needed, study: revised })
+      redesign = Redesign { level, changes: needed, study: revised }
+      proof fair_changes_keep_the_rules(tables, study, links, target, redesign)
+      found.push(redesign)
     }
   }
 
@@ -71,8 +113,26 @@ fn activity_changes(
   target: Level,
   approach: Approach,
 ) -> List<Change>? {
+  proved require target is not :full
+  proved require every finding in findings { levels.is_right(tables, study, finding) }
+
+  claim (result is not none)
+    == any finding in findings { could_keep(tables, study, finding.activity, target) }
+  claim if result is some(listed) {
+    every change in listed {
+      is_fair_to_activities(tables, study, target, change) and change is not :remove_holder(_)
+    }
+  }
+
   var proposed = List<Change>(), dropped = 0
-  for finding in findings {
+  for at, finding in findings {
+    invariant dropped <= at
+      and (dropped < at)
+        == any done in findings[..at] { could_keep(tables, study, done.activity, target) }
+    invariant every change in proposed {
+      is_fair_to_activities(tables, study, target, change) and change is not :remove_holder(_)
+    }
+
     if finding.level.rank <= target.rank { continue }
     fits = tables.categories.filter_map((_, category) => {
       if category.level.rank > target.rank { return none }
@@ -101,6 +161,12 @@ type Fit { excluded: List<Change>, removed: List<Change>, needs_data_changes: Bo
 
 // Returns none if the category isn't for this kind of activity, or allows none of its groups.
 fn fit(study: Study, finding: Finding, category: Category) -> Fit? {
+  claim (result is not none) == could_take(study, finding.activity, category)
+  claim if result is some(found) {
+    (every change in found.excluded { change is :exclude_group(_) })
+      and every change in found.removed { change is :remove_feature(_) }
+  }
+
   name = finding.activity
   activity = study.activities[name]
   groups = activity.groups.filter(
@@ -123,6 +189,10 @@ fn fit(study: Study, finding: Finding, category: Category) -> Fit? {
 
 // Lists more than enough changes to de-identify all the data, with the most wanted first.
 fn data_changes(fields: Fields, study: Study, links: Links, approach: Approach) -> List<Change> {
+  claim every change in result {
+    is_fair_to_answers(fields, study, links, change) and change is not :drop_activity(_)
+  }
+
   // One change to a file with names often protects all the files that are joined to it.
   linked = study.files.keys()
     .filter(name => linkage.is_linked(links, name, study.files[name]))
@@ -145,12 +215,20 @@ fn data_changes(fields: Fields, study: Study, links: Links, approach: Approach) 
 // Takes the file from the teams that can identify it. Only a key can go to a custodian, since
 // answers are no use unless one of the study's own teams keeps them.
 fn separations(fields: Fields, name: Text, file: File, links: Links) -> List<Change> {
+  claim every change in result {
+    change is :remove_holder(team)
+      and team.file == name
+      and may_take(fields, name, file, links, team.name)
+  }
+
   teams = file.holders.filter(team => links.has(Holding { team, file: name }))
   if file.has_answers(fields) and teams.size == file.holders.size { return [] }
   teams.map(team => Change.remove_holder(InFile { file: name, name: team }))
 }
 
 fn field_removals(name: Text, file: File, class: Set<Text>) -> List<Change> {
+  claim every change in result { change is :remove_field(_) }
+
   file.fields.intersection(class)
     .map(field => Change.remove_field(InFile { file: name, name: field }))
 }
@@ -163,8 +241,12 @@ fn only_needed(
   take candidates: List<Change>,
   target: Level,
 ) -> List<Change> {
+  claim every change in result { (old candidates).has(change) }
+
   var kept = candidates, end = kept.size, run = 1
   while end > 0 {
+    invariant every change in kept { (old candidates).has(change) }
+
     start = max(end - run, 0)
     fewer = kept[..start] + kept[end..]
     if level_of(tables, changes.apply(tables.fields, study, fewer)).rank <= target.rank {

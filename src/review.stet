@@ -95,10 +95,16 @@ pub fn review(tables: Tables, study: Study) -> Review {
   }
 
   // A redesign is the study with its changes applied. Its level is lower, and is worked out just
-  // as this review's is.
+  // as this review's is. It drops no activity that it could keep, and gives no answers away.
   claim if succeeds {
     result.level == redesigns.level_of(tables, study)
       and every redesign in result.redesigns { redesigns.is_right(tables, study, redesign) }
+  }
+
+  claim if succeeds {
+    every level: Level {
+      result.redesigns.count(redesign => redesign.level == level) <= 5
+    }
   }
 
   // Sensitive answers that a team can tie to names never go unnoticed, whichever file they're in.

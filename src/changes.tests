@@ -1,4 +1,6 @@
+import ./model
 import ./samples
+import ./worlds { WorldSketch }
 
 // Applies the changes, and checks that what's left is a study that can be reviewed.
 fn revised(changes: [Change], study: Study = samples.study()) -> Study {
@@ -52,4 +54,72 @@ test "a dropped activity takes its own groups and answers with it, but leaves th
   after = revised([:drop_activity(WholeActivity { activity: "mood diary" })], study)
   expect after.activities.keys() == ["reading test"] and after.groups.keys() == ["pupils"]
   expect after.files.keys() == ["roster", "device log", "test results"]
+}
+
+// Every change that leaves the study its first activity, and each activity its first group.
+fn possible_changes(study: Study) -> List<Change> {
+  var all = List<Change>()
+  for file, contents in study.files {
+    for name in contents.fields { all.push(:remove_field(InFile { file, name })) }
+    for name in contents.codes { all.push(:remove_code(InFile { file, name })) }
+    for name in contents.holders { all.push(:remove_holder(InFile { file, name })) }
+  }
+
+  for activity, parts in study.activities {
+    for name in parts.features { all.push(:remove_feature(InActivity { activity, name })) }
+    for name in parts.groups.keys()[1..] { all.push(:exclude_group(InActivity { activity, name })) }
+  }
+
+  // These come last, as no change can name an activity that's gone.
+  for activity in study.activities.keys()[1..] {
+    all.push(:drop_activity(WholeActivity { activity }))
+  }
+
+  all
+}
+
+test "changes do just what they say, leave a valid study, and never raise its level" (
+  sketch: WorldSketch,
+  chosen: [Bool; 16],
+) {
+  (tables, study) = worlds.world(sketch)
+  var changes = List<Change>()
+  for at, change in possible_changes(study) {
+    if chosen[at % chosen.size] { changes.push(change) }
+  }
+
+  after = apply(tables.fields, study, changes)
+  after.check(tables)
+  expect Int(model.study_level(tables, after)) <= Int(model.study_level(tables, study))
+
+  for activity, before in study.activities {
+    is_dropped = changes.has(:drop_activity(WholeActivity { activity }))
+    expect after.activities.has(activity) == not is_dropped
+    kept = after.activities.get(activity) else continue
+    expect kept.kind == before.kind and kept.files == before.files
+    expect kept.groups == before.groups.filter(name => not changes.has(:exclude_group(InActivity {
+      activity,
+      name,
+    })))
+
+    expect kept.features
+      == before.features.filter(name => not changes.has(:remove_feature(InActivity {
+        activity,
+        name,
+      })))
+  }
+
+  for file, before in study.files {
+    is_used = after.activities.any((_, activity) => activity.files.has(file))
+    expect after.files.has(file) == (is_used or not model.has_answers(tables.fields, before))
+    kept = after.files.get(file) else continue
+    expect kept.fields
+      == before.fields.filter(name => not changes.has(:remove_field(InFile { file, name })))
+    expect kept.codes
+      == before.codes.filter(name => not changes.has(:remove_code(InFile { file, name })))
+    holders =
+      before.holders.keys().filter(name => not changes.has(:remove_holder(InFile { file, name })))
+    expect kept.holders.keys()
+      == if holders.is_empty() { ["a new custodian of {file}"] } else { holders }
+  }
 }

@@ -151,3 +151,9 @@ test "a slip anywhere in a study is refused, and the message says where" (
   expected = make(slip, edit study, place) else return
   expect (review(tables, study).level.name catch e { "{e}" }) == expected
 }
+
+test "a review loses nothing as JSON" (sketch: WorldSketch) {
+  (tables, study) = worlds.world(sketch)
+  found = review(tables, study)
+  expect json.decode_strict<Review>(json.encode(found)) == found
+}

@@ -1,0 +1,187 @@
+// Reads a printed report back, as the grants office would, to see that it says all that the review
+// does.
+import json
+import ./changes { InActivity, InFile, WholeActivity }
+import ./forms { GroupForms }
+import ./levels { CategoryTest }
+import ./linkage { Join }
+import ./samples
+import ./tables { Exposure, Level, Tables }
+import ./worlds { WorldSketch }
+
+// A line of a section, and the lines that are indented under it.
+data Entry { line: Text, details: List<Text> }
+
+// Returns the entries under a heading, or none if the report has no such section.
+fn section(printed: Str, heading: Str) -> List<Entry>? {
+  body = try printed.cut_text("\n\n{heading}\n").1
+  var entries = List<Entry>()
+  for line in body.cut_text("\n\n").0.lines() {
+    if line.strip_prefix("    ") is some(detail) {
+      entries[entries.size - 1].details.push(detail)
+    } else {
+      entries.push(Entry { line: try line.strip_prefix("  "), details: [] })
+    }
+  }
+
+  entries
+}
+
+// Returns what the line has in place of each # of the pattern, or none if it doesn't fit.
+fn read_as(line: Str, pattern: Str) -> List<Text>? {
+  pieces = pattern.split('#').list()
+  var rest = try line.strip_prefix(pieces[0]), found = List<Text>()
+  rest = try rest.strip_suffix(pieces[pieces.size - 1])
+  for piece in pieces[1..pieces.size - 1] {
+    (before, after) = rest.cut_text(piece)
+    found.push(before)
+    rest = try after
+  }
+
+  found + [Text(rest)]
+}
+
+fn names_in(list: Str) -> List<Text> { list.split_text(", ").map(name => Text(name)) }
+
+fn read_connection(entry: Entry) -> Connection? {
+  some([team, file]) = read_as(entry.line, `# can identify "#"`) else return none
+  var found = Connection { team, file, sensitive_fields: [], joins: [], identifying_fields: [] }
+  for detail in entry.details {
+    if detail.strip_prefix("sensitive fields: ") is some(list) {
+      found.sensitive_fields.extend(names_in(list))
+    } else if read_as(detail, `joined by # to "#"`) is some([key, nearer]) {
+      found.joins.push(Join { key, file: nearer })
+    } else {
+      found.identifying_fields.extend(names_in(try detail.strip_prefix("identified by: ")))
+    }
+  }
+
+  found
+}
+
+const other_kind = Unmet { activity_kind: true, populations: [], features: [], exposure: false }
+
+fn read_finding(entry: Entry, tables: Tables) -> Finding? {
+  some([activity, level, described]) = read_as(entry.line, "#: #, with # data") else return none
+  exposure = try Exposure.all.first_where(exposure => exposure.description == described)
+  var tests = List<CategoryTest>()
+  for detail in entry.details {
+    some([category, its_level, verdict]) = read_as(detail, "# (#): #") else return none
+    var tested = CategoryTest { category, level: try Level.from_name(its_level), unmet: none }
+    if verdict == "isn't for this kind of activity" {
+      tested.unmet = other_kind
+    } else if verdict != "qualifies" {
+      refused = names_in(try verdict.strip_prefix("doesn't allow "))
+      data_name = "{described} data"
+      tested.unmet = Unmet {
+        activity_kind: false,
+        populations: refused.filter(name => tables.populations.has(name)),
+        features: refused.filter(name => not tables.populations.has(name) and name != data_name),
+        exposure: refused.has(data_name),
+      }
+    }
+
+    tests.push(tested)
+  }
+
+  Finding { activity, level: try Level.from_name(level), exposure, tests }
+}
+
+// The report leaves out the other unmet conditions of a category for another kind of activity.
+fn as_reported(finding: Finding) -> Finding {
+  var reported = finding
+  for edit tested in reported.tests {
+    if tested.unmet is some(unmet) and unmet.activity_kind { tested.unmet = other_kind }
+  }
+
+  reported
+}
+
+fn read_forms(entry: Entry) -> GroupForms? {
+  some([group, list]) = read_as(entry.line, "#: #") else return none
+  GroupForms { group, forms: if list == "none" { [] } else { names_in(list) } }
+}
+
+// Returns none for a line that misstates who is left with a file.
+fn read_change(line: Str, revised: Study) -> Change? {
+  if read_as(line, `drop the activity "#"`) is some([activity]) {
+    return :drop_activity(WholeActivity { activity })
+  }
+
+  if read_as(line, `leave # out of "#"`) is some([name, activity]) {
+    return :exclude_group(InActivity { activity, name })
+  }
+
+  if read_as(line, `run "#" without #`) is some([activity, name]) {
+    return :remove_feature(InActivity { activity, name })
+  }
+
+  if read_as(line, `remove the code # from "#"`) is some([name, file]) {
+    return :remove_code(InFile { file, name })
+  }
+
+  if read_as(line, `remove the field # from "#"`) is some([name, file]) {
+    return :remove_field(InFile { file, name })
+  }
+
+  some([file, name, left]) = read_as(line, `keep "#" from #, and leave it with #`) else return none
+  if names_in(left) != revised.files[file].holders.keys() { return none }
+  :remove_holder(InFile { file, name })
+}
+
+fn expect_redesigns(options: [Entry], redesigns: [Redesign]) {
+  if redesigns.is_empty() {
+    expect options == [Entry { line: "None would.", details: [] }]
+    return
+  }
+
+  expect options.size == redesigns.size
+  for at, redesign in redesigns {
+    expect options[at].line == "Option {at + 1}, for {redesign.level} review"
+    expect options[at].details.map(line => read_change(line, redesign.study))
+      == redesign.changes.map(change => some(change))
+  }
+}
+
+test "the report says all that the review does, and nothing else" (sketch: WorldSketch) {
+  (tables, study) = worlds.world(sketch)
+  found = review.review(tables, study)
+  printed = text(found)
+  expect printed.starts_with("Study: generated\nRecommended review: {found.level}\n\n")
+  expect printed.count("\n\n") == if found.level is :exempt { 3 } else { 4 }
+
+  connections = section(printed, "Who can connect data to names") else []
+  if found.connections.is_empty() {
+    expect connections == [Entry { line: "No one team can.", details: [] }]
+  } else {
+    expect connections.map(entry => read_connection(entry))
+      == found.connections.map(connection => some(connection))
+  }
+
+  expect (section(printed, "Activities") else []).map(entry => read_finding(entry, tables))
+    == found.activities.map(finding => some(as_reported(finding)))
+  expect (section(printed, "Consent forms") else []).map(entry => read_forms(entry))
+    == found.consent.map(entry => some(entry))
+
+  options = section(printed, "Design changes that would lower the level")
+  expect (options is none) == (found.level is :exempt)
+  if options is some(listed) { expect_redesigns(listed, found.redesigns) }
+}
+
+test "a control character in any name is shown as U+FFFD" {
+  name = each(
+    "sleep lab",
+    "participant_id",
+    "pupils",
+    "roster",
+    "mood diary",
+    "mental_health",
+    "minimal-risk procedures",
+    "assent",
+  )
+  odd = name + each(`\n`, `\r`, `\u001b`) + "x"
+  tables = json.decode_strict<Tables>(samples.tables_json.replace(name, odd))
+  study = json.decode_strict<Study>(samples.study_json.replace(name, odd))
+  plain = text(review.review(samples.tables(), samples.study()))
+  expect text(review.review(tables, study)) == plain.replace(name, "{name}\u{FFFD}x")
+}

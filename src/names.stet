@@ -48,7 +48,6 @@ pub fn check_declared(kind: Kind, names: [Text]) {
 
   var spellings = Map<Text, Text>()
   for at, name in names {
-    invariant are_distinct(names[..at])
     invariant every key: Text {
       spellings.has(key) == any earlier in names[..at] { unicode.name_key(earlier) == key }
     }

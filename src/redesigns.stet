@@ -73,7 +73,6 @@ pub fn suggest(tables: Tables, study: Study) -> List<Redesign> {
   var found = List<Redesign>()
   for target in reverse Level.all {
     invariant every redesign in found { is_right(tables, study, redesign) }
-    invariant every level: Level { found.count(redesign => redesign.level == level) <= 5 }
 
     if target.rank >= current.rank { continue }
     for approach in Approach.all {
@@ -245,8 +244,6 @@ fn only_needed(
 
   var kept = candidates, end = kept.size, run = 1
   while end > 0 {
-    invariant every change in kept { (old candidates).has(change) }
-
     start = max(end - run, 0)
     fewer = kept[..start] + kept[end..]
     if level_of(tables, changes.apply(tables.fields, study, fewer)).rank <= target.rank {

@@ -31,3 +31,4 @@ grep -qx '  pupils: parental permission, assent, data authorization' report
 [ "$(grep -c 'lab can identify' report)" = "$count" ]
 [ "$(grep -c 'Option ., for limited' report)" = 4 ]
 [ "$(grep -c 'leave it with a new custodian' report)" = "$count" ]
+[ "$(grep -c ': full, with sensitive and identifiable data' report)" = "$count" ]

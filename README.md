@@ -66,24 +66,44 @@ one of the form's triggers hold. A list in a trigger is met by any one of its na
 
 ## What's proved
 
-These hold for every review that the library returns.
+The proofs start from tables and a study that have been read, and end at what `review` returns. They
+cover every call that returns a review or a refusal.
 
+- A description is refused if a name in it or in the tables is undeclared, blank or declared in two
+  spellings, if a code has a field's name, if it has no activity, or if a group or a file of answers
+  is in none. No other is refused. Spellings are compared by Stet's `unicode.name_key`.
 - A study's level is the highest of its activities' levels, and no activity is left out.
 - An activity's data counts as identifiable exactly when one team can join one of its files to names.
   Sensitive answers that a team can join to names always count against some activity.
+- Each team that can join an activity's file to names is listed once with that file, and no other is.
+  It can make the joins that are listed, and they end at a file with names. The listed fields are
+  all the sensitive ones of the first file, and all the identifying ones of the last.
+- Each activity has a verdict on every category. It says that the activity qualifies if it does, and
+  otherwise names just the conditions that it misses.
 - An activity's level is the lowest of the categories that it qualifies for, or else full. A study of
   people whom no category allows always gets full review.
 - Every group is listed, with each form that it needs exactly once, and no other.
 - A redesign's level is that of its revised study, worked out in the same way. That it's lower than
-  the study's own is checked on every call.
+  the study's own is checked on every call. A level has at most five redesigns.
+- A redesign never drops all the activities, nor one that a category at its level or below could take
+  with one of its groups. It never gives a file of answers a new holder.
 
 ## What's only tested
 
-- Reading the files, accepting a valid description and refusing a faulty one, and printing the result.
-- The explanations: the listed teams and their joins, and the conditions that an activity missed.
-- That a change does what it says, that a revised study is valid, that a redesign needs all of its
-  changes, and that the lowest possible level is offered. The last three are tried on generated
-  studies and categories, against a plain model.
+"Generated" means small studies, each tried by the example tables and by tables with generated
+classes of fields, categories and forms.
+
+- Reading the files. Each required part of the examples is left out in turn, and has to be refused.
+  So do an empty list that needs a name, a misspelled part and a name that's repeated.
+- The wording of a refusal, and the exit codes.
+- That the report and the JSON say all that the review does. Both are read back and compared with it,
+  for generated studies.
+- That `review` ends, and doesn't panic, on generated studies.
+- The rest of the rules for redesigns, on generated studies and against a plain model: that any is
+  offered when one exists, including one for the lowest possible level; that they differ and come
+  nearest level first; that each needs all of its changes; that a change does just what it says; that
+  a revised study is valid and keeps its groups whole and its activities' kinds; and that a custodian
+  holds only one file.
 - Speed. Finding redesigns can take time that grows with the square of a study's size. With a key
   file for each activity, 500 activities took 3 s, and 1,000 took 13 s and 20 MB.
 

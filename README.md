@@ -7,7 +7,7 @@ would lower the level. It's a library in Stet, with a small command.
 
 ## Running it
 
-    stet build -o tmp/review-level
+    stet build src/review-level/main.stet -o tmp/review-level
     tmp/review-level examples/tables.json examples/study.json
     tmp/review-level examples/tables.json examples/study.json --json
 
@@ -16,19 +16,18 @@ has its revised study, ready to save and review again. The exit code is 0 for a 
 1 for a mistake in a file, 2 for a wrong command line or a file that can't be read, and 3 if output
 was lost.
 
-To use the library, call `review` in src/review.stet. It uses no files or network, and fails if the
-tables or the study have a mistake in them.
+To use the library in another Stet project, run `stet add THIS_FOLDER ethics/review_level` there.
+[review_level.stet](review_level.stet) lists all that it offers. Its `review` uses no files or
+network, and fails if the tables or the study have a mistake in them.
 
 ```stet
 import json
-import ./review
-import ./study { Study }
-import ./tables { Tables }
+import ethics/review_level { Study, Tables }
 
 pub fn needs_full_review(tables_json: Str, study_json: Str) -> Bool {
   tables = json.decode_strict<Tables>(tables_json)
   study = json.decode_strict<Study>(study_json)
-  review.review(tables, study).level is :full
+  review_level.review(tables, study).level is :full
 }
 ```
 

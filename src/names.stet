@@ -67,4 +67,4 @@ pub fn check_used(kind: Kind, used: Set<Text>, used_by: Str, is_declared: fn(Str
 }
 
 // Says which thing a message is about, as in `file "answers"`.
-pub fn Kind.label(self, name: Str) -> Text { "{@noun} \"{name}\"" }
+internal fn Kind.label(self, name: Str) -> Text { "{@noun} \"{name}\"" }

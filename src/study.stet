@@ -48,12 +48,12 @@ pub StudyError is Shown {
   }
 }
 
-pub fn File.has_names(self, fields: Fields) -> Bool { @fields.has_any(fields.identifying) }
+internal fn File.has_names(self, fields: Fields) -> Bool { @fields.has_any(fields.identifying) }
 
-pub fn File.is_sensitive(self, fields: Fields) -> Bool { @fields.has_any(fields.sensitive) }
+internal fn File.is_sensitive(self, fields: Fields) -> Bool { @fields.has_any(fields.sensitive) }
 
 // A file with no answers only has names and codes, as a key or a contact list does.
-pub fn File.has_answers(self, fields: Fields) -> Bool {
+internal fn File.has_answers(self, fields: Fields) -> Bool {
   claim result == any field in @fields { fields.sensitive.has(field) or fields.ordinary.has(field) }
 
   @is_sensitive(fields) or @fields.has_any(fields.ordinary)
@@ -116,7 +116,7 @@ pub spec fn Study.is_all_reviewed(self, fields: Fields) -> Bool {
 }
 
 // Refuses a description that could be given too low a level because of a slip in it.
-pub fn Study.check(self, tables: Tables) {
+internal fn Study.check(self, tables: Tables) {
   claim succeeds == @is_valid(tables)
 
   if @activities.is_empty() { fail StudyError.no_activities }
@@ -193,7 +193,7 @@ fn Study.check_all_are_reviewed(self, fields: Fields) {
   }
 }
 
-pub fn Study.used_groups(self) -> Set<Text> {
+internal fn Study.used_groups(self) -> Set<Text> {
   claim every name: Text { result.has(name) == @uses_group(name) }
 
   var used = Set<Text>()
@@ -201,7 +201,7 @@ pub fn Study.used_groups(self) -> Set<Text> {
   used
 }
 
-pub fn Study.used_files(self) -> Set<Text> {
+internal fn Study.used_files(self) -> Set<Text> {
   claim every name: Text { result.has(name) == @uses_file(name) }
 
   var used = Set<Text>()
@@ -213,7 +213,7 @@ pub spec fn Study.group_has(self, name: Text, population: Text) -> Bool {
   @groups.get(name) is some(group) and group.populations.has(population)
 }
 
-pub fn Study.populations_in(self, activity: Activity) -> Set<Text> {
+internal fn Study.populations_in(self, activity: Activity) -> Set<Text> {
   claim every population: Text {
     result.has(population) == any name in activity.groups { @group_has(name, population) }
   }

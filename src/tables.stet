@@ -61,13 +61,13 @@ pub data Tables {
 
 pub Tables is Json
 
-pub fn Fields.has(self, field: Str) -> Bool {
+internal fn Fields.has(self, field: Str) -> Bool {
   claim result == @all().has(field)
 
   @identifying.has(field) or @linking.has(field) or @sensitive.has(field) or @ordinary.has(field)
 }
 
-pub fn Fields.all(self) -> Set<Text> {
+internal fn Fields.all(self) -> Set<Text> {
   claim every field: Text {
     result.has(field)
       == (@identifying.has(field)
@@ -105,7 +105,7 @@ pub spec fn Tables.declares_names_in(self, trigger: Trigger) -> Bool {
     and (if trigger.features is some(features) { @features.has_all(features) })
 }
 
-pub fn Tables.check(self) {
+pub fn Tables.check(self) fails names.NameError {
   claim succeeds == @is_valid()
 
   names.check_declared(:field, @fields.all().keys())
@@ -132,19 +132,19 @@ pub fn Tables.check(self) {
   }
 }
 
-pub fn Tables.check_kinds(self, used: Set<Text>, used_by: Str) {
+internal fn Tables.check_kinds(self, used: Set<Text>, used_by: Str) {
   claim succeeds == @activity_kinds.has_all(used)
 
   names.check_used(:activity_kind, used, used_by, name => @activity_kinds.has(name))
 }
 
-pub fn Tables.check_populations(self, used: Set<Text>, used_by: Str) {
+internal fn Tables.check_populations(self, used: Set<Text>, used_by: Str) {
   claim succeeds == @populations.has_all(used)
 
   names.check_used(:population, used, used_by, name => @populations.has(name))
 }
 
-pub fn Tables.check_features(self, used: Set<Text>, used_by: Str) {
+internal fn Tables.check_features(self, used: Set<Text>, used_by: Str) {
   claim succeeds == @features.has_all(used)
 
   names.check_used(:feature, used, used_by, name => @features.has(name))

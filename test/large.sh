@@ -3,6 +3,10 @@
 # 200 activities has its own key, so each needs its own change.
 set -eu
 count=200
+examples=$(cd "$(dirname "$0")/../examples" && pwd)
+scratch=$(mktemp -d)
+trap 'rm -rf "$scratch"' EXIT
+cd "$scratch"
 
 # Prints the template once for each activity, with its number in place of #, and commas between.
 for_each() {
@@ -25,7 +29,7 @@ cat > study.json <<END
 }
 END
 
-timeout 50 "$PROGRAM" "$(dirname "$0")/../examples/tables.json" study.json > report
+timeout 50 "$PROGRAM" "$examples/tables.json" study.json > report
 grep -qx 'Recommended review: full' report
 grep -qx '  pupils: parental permission, assent, data authorization' report
 [ "$(grep -c 'lab can identify' report)" = "$count" ]

@@ -2,11 +2,8 @@
 import cli
 import io
 import json { Json }
+import review_level { Study, Tables }
 import system
-import ./report
-import ./review
-import ./study { Study }
-import ./tables { Tables }
 
 // Recommends exempt, limited or full ethics review for a planned study.
 data Options {
@@ -39,8 +36,13 @@ fn run(options: Options) {
   tables.check() catch e { fail invalid(options.tables, "{e}") }
 
   study = load<Study>(options.study)
-  found = review.review(tables, study) catch e { fail invalid(options.study, "{e}") }
-  output = if options.as_json { json.pretty(json.encode(found)) + "\n" } else { report.text(found) }
+  found = review_level.review(tables, study) catch e { fail invalid(options.study, "{e}") }
+  output = if options.as_json {
+    json.pretty(json.encode(found)) + "\n"
+  } else {
+    review_level.report(found)
+  }
+
   io.with_stdout(add => add(output)) catch e {
     fail Failure { exit_code: 3, message: "the output is incomplete: {e}" }
   }

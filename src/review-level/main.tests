@@ -1,8 +1,8 @@
 // These tests run the real main on a simulated machine.
 import server/scenarios { CommandResult, run_command, write_file }
-import ./samples
+import ../samples
 
-const example_report: Str = embed "../examples/report.txt"
+const example_report: Str = embed "../../examples/report.txt"
 
 fn with_tool(scene: fn()) {
   files = [("tables", samples.tables_json), ("study", samples.study_json)]
@@ -23,7 +23,8 @@ test "--json prints the whole review" with scenarios {
   with_tool(() => {
     output = run_command("tables study --json").stdout
     expect json.parse(output).at("level").text() == "full"
-    expect json.decode<review.Review>(output) == review.review(samples.tables(), samples.study())
+    expect json.decode<review_level.Review>(output)
+      == review_level.review(samples.tables(), samples.study())
   })
 }
 
@@ -42,7 +43,7 @@ test "says so when nobody can reach a name, and when a group needs no form" with
 
 test "a redesign from --json can be saved and reviewed, and gets its level" with scenarios {
   with_tool(() => {
-    found = json.decode<review.Review>(run_command("tables study --json").stdout)
+    found = json.decode<review_level.Review>(run_command("tables study --json").stdout)
     expect found.redesigns.size == 9
     for redesign in found.redesigns {
       write_file("revised", json.encode(redesign.study))

@@ -1,0 +1,57 @@
+// Recommends exempt, limited or full ethics review for a planned study. This is all that another
+// project can import, so it can only get a level for a description that has been checked.
+pub module
+
+import ./src/changes
+import ./src/forms
+import ./src/levels
+import ./src/linkage
+import ./src/names
+import ./src/redesigns
+import ./src/report as reports
+import ./src/review as reviews
+import ./src/study as studies
+import ./src/tables as rules
+
+// The institution's tables.
+pub type Tables = rules.Tables
+pub type Fields = rules.Fields
+pub type Category = rules.Category
+pub type Trigger = rules.Trigger
+pub type Triggers = rules.Triggers
+pub type Level = rules.Level
+pub type Exposure = rules.Exposure
+pub type SomeNames = rules.SomeNames
+
+// The researchers' description.
+pub type Study = studies.Study
+pub type Group = studies.Group
+pub type File = studies.File
+pub type Activity = studies.Activity
+
+// What a review finds.
+pub type Review = reviews.Review
+pub type Connection = reviews.Connection
+pub type Join = linkage.Join
+pub type Finding = levels.Finding
+pub type CategoryTest = levels.CategoryTest
+pub type Unmet = levels.Unmet
+pub type GroupForms = forms.GroupForms
+pub type Redesign = redesigns.Redesign
+pub type Change = changes.Change
+pub type InFile = changes.InFile
+pub type InActivity = changes.InActivity
+pub type WholeActivity = changes.WholeActivity
+
+// Why a description is refused.
+pub type NameError = names.NameError
+pub type Kind = names.Kind
+pub type StudyError = studies.StudyError
+
+// Fails if the tables or the study have a mistake in them. The claims are in src/review.stet.
+pub fn review(tables: Tables, study: Study) -> Review fails NameError | StudyError {
+  reviews.review(tables, study)
+}
+
+// Writes a review for people to read.
+pub fn report(found: Review) -> Text { reports.text(found) }

@@ -36,6 +36,13 @@ test "a team or a code can't be split in two by its spelling" {
     == `"pid" and "PID" look like the same code, so spell it one way`
 }
 
+test "a pasted no-break space can't split the team that holds both the key and the answers" {
+  var study = samples.study()
+  study.teams.add("sleep\u{A0}lab")
+  study.files["roster"].holders = Set.of(["sleep\u{A0}lab"])
+  expect study.check(samples.tables()) fails names.NameError.look_alike(..)
+}
+
 test "an identifying field can't pass as a code" {
   expect refusal("participant_id", "Email")
     == `code "Email" is a field in the tables, so list it as a field`

@@ -23,9 +23,11 @@ SPEC.md is a brief. Each question has the answer that the program gives today.
 6. A description with an undeclared name or a missing part is refused, and gets no level.
 
 ## Other rules
-- Names are compared exactly, and have to be declared. A blank name is refused, and so are two
-  declared names that differ only in case or in the spaces around them.
-- A code can't have the name of a field in the tables, since that could hide an identifier.
+- Names are compared exactly, and have to be declared. A name with nothing to see is refused, and so
+  are two declared names that differ only in case, in invisible characters, in the spaces around
+  them, or in the kind or number of spaces between their words.
+- A code can't have the name of a field in the tables, even with those differences, since that could
+  hide an identifier.
 - A study needs an activity, an activity a group, a group a population, and a file a holder. An
   activity may have no files.
 - Every group has to be in an activity, and so does every file with a sensitive or ordinary field. A

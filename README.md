@@ -70,7 +70,7 @@ cover every call that returns a review or a refusal.
 
 - A description is refused if a name in it or in the tables is undeclared, blank or declared in two
   spellings, if a code has a field's name, if it has no activity, or if a group or a file of answers
-  is in none. No other is refused. Spellings are compared by Stet's `unicode.name_key`.
+  is in none. No other is refused. Which spellings count as the same is only tested.
 - A study's level is the highest of its activities' levels, and no activity is left out.
 - An activity's data counts as identifiable exactly when one team can join one of its files to names.
   Sensitive answers that a team can join to names always count against some activity.
@@ -94,6 +94,7 @@ classes of fields, categories and forms.
 
 - Reading the files. Each required part of the examples is left out in turn, and has to be refused.
   So do an empty list that needs a name, a misspelled part and a name that's repeated.
+- That names count as the same if they differ only in case, spacing or invisible characters.
 - The wording of a refusal, and the exit codes.
 - That the report and the JSON say all that the review does. Both are read back and compared with it,
   for generated studies.

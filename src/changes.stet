@@ -1,6 +1,6 @@
 // The changes that can be made to a study's design.
 import json { Json }
-import unicode
+import ./names
 import ./study { Study }
 import ./tables { Fields, SomeNames }
 
@@ -53,7 +53,7 @@ pub fn apply(fields: Fields, study: Study, changes: [Change]) -> Study {
   claim gains_no_holder(study, changes, result)
 
   var revised = study
-  var team_keys = Set.of(study.teams.map(team => unicode.name_key(team)))
+  var team_keys = Set.of(study.teams.map(team => names.look_of(team)))
   for at, change in changes {
     invariant every name: Text {
       revised.activities.has(name)
@@ -102,7 +102,7 @@ fn remove_holder(edit study: Study, edit team_keys: Set<Text>, file: Text, team:
 
 fn take_unused_name(edit taken_keys: Set<Text>, wanted: Str) -> Text {
   var name = Text(wanted), number = 1
-  while not taken_keys.add(unicode.name_key(name)) {
+  while not taken_keys.add(names.look_of(name)) {
     number += 1
     name = "{wanted} ({number})"
   }
@@ -110,4 +110,4 @@ fn take_unused_name(edit taken_keys: Set<Text>, wanted: Str) -> Text {
   name
 }
 
-fn without(names: Set<Text>, unwanted: Text) -> Set<Text> { names.filter(name => name != unwanted) }
+fn without(all: Set<Text>, unwanted: Text) -> Set<Text> { all.filter(name => name != unwanted) }

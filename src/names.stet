@@ -33,13 +33,20 @@ pub NameError is Shown {
   }
 }
 
-// No name is blank, and no two differ only in case or in the spaces around them.
+// Two names look alike if they have the same key here. It leaves out case, invisible characters and
+// the kind and amount of space, any of which pasted text can change unnoticed.
+pub fn look_of(name: Str) -> Text {
+  visible = Text.from_chars(name.char_list().filter(c => not unicode.is_default_ignorable(c)))
+  unicode.name_key(unicode.words(visible).join(" "))
+}
+
+// No name is blank, and no two look alike.
 pub spec fn are_distinct(names: [Text]) -> Bool {
   opaque
 
   every at, name in names {
-    not unicode.name_key(name).is_empty()
-      and every earlier in names[..at] { unicode.name_key(earlier) != unicode.name_key(name) }
+    not look_of(name).is_empty()
+      and every earlier in names[..at] { look_of(earlier) != look_of(name) }
   }
 }
 
@@ -49,10 +56,10 @@ pub fn check_declared(kind: Kind, names: [Text]) {
   var spellings = Map<Text, Text>()
   for at, name in names {
     invariant every key: Text {
-      spellings.has(key) == any earlier in names[..at] { unicode.name_key(earlier) == key }
+      spellings.has(key) == any earlier in names[..at] { look_of(earlier) == key }
     }
 
-    key = unicode.name_key(name)
+    key = look_of(name)
     if key.is_empty() { fail NameError.blank(kind) }
     if spellings.put(key, name) is some(first) { fail NameError.look_alike(kind, first, name) }
   }

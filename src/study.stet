@@ -1,7 +1,6 @@
 // A planned study, as its researchers describe it. No part has a default, since leaving one out
 // could lower the level unnoticed.
 import json { Json }
-import unicode
 import ./names { Kind }
 import ./tables { Fields, SomeNames, Tables }
 
@@ -84,7 +83,7 @@ pub spec fn Study.has_distinct_names(self, fields: Fields) -> Bool {
     and names.are_distinct(@files.keys())
     and names.are_distinct(@activities.keys())
     and every code in @codes {
-      every field in fields.all() { unicode.name_key(code) != unicode.name_key(field) }
+      every field in fields.all() { names.look_of(code) != names.look_of(field) }
     }
 }
 
@@ -135,9 +134,9 @@ fn Study.check_declarations(self, tables: Tables) {
   names.check_declared(:activity, @activities.keys())
 
   // A code such as "email" would hide that a file names people.
-  field_keys = Set.of(tables.fields.all().map(field => unicode.name_key(field)))
+  field_keys = Set.of(tables.fields.all().map(field => names.look_of(field)))
   for code in @codes {
-    if field_keys.has(unicode.name_key(code)) { fail StudyError.code_is_a_field(code) }
+    if field_keys.has(names.look_of(code)) { fail StudyError.code_is_a_field(code) }
   }
 }
 

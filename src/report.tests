@@ -185,3 +185,10 @@ test "a control character in any name is shown as U+FFFD" {
   plain = text(review.review(samples.tables(), samples.study()))
   expect text(review.review(tables, study)) == plain.replace(name, "{name}\u{FFFD}x")
 }
+
+test "a researcher isn't told that nothing would help, when leaving out prisoners would" {
+  var study = samples.study()
+  for _, edit group in study.groups { group.populations.add("prisoners") }
+  expect review.review(samples.tables(), samples.study()).redesigns.last()?.level == :exempt
+  expect not text(review.review(samples.tables(), study)).contains("None would")
+}

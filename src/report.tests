@@ -5,7 +5,9 @@ import ./changes { InActivity, InFile, WholeActivity }
 import ./forms { GroupForms }
 import ./levels { CategoryTest }
 import ./linkage { Join }
+import ./model
 import ./samples
+import ./study { Activity }
 import ./tables { Exposure, Level, Tables }
 import ./worlds { WorldSketch }
 
@@ -191,4 +193,32 @@ test "a researcher isn't told that nothing would help, when leaving out prisoner
   for _, edit group in study.groups { group.populations.add("prisoners") }
   expect review.review(samples.tables(), samples.study()).redesigns.last()?.level == :exempt
   expect not text(review.review(samples.tables(), study)).contains("None would")
+}
+
+test "a report with no redesigns names each other change that would do" (sketch: WorldSketch) {
+  (tables, study) = worlds.world(sketch)
+  found = review.review(tables, study)
+  if found.level is :exempt or not found.redesigns.is_empty() { return }
+  advice = text(found).cut_text("would lower the level\n").1 else panic("it has that section")
+
+  // At best, a design keeps one population of one group, in one activity with no features or data.
+  for _, activity in study.activities {
+    for group in activity.groups {
+      for population in study.groups[group].populations {
+        var split = copy study
+        split.groups[group].populations = Set.of([population])
+        alone = Activity { ..activity, groups: Set.of([group]) }
+        if is_lower(tables, split, alone, found.level) { expect advice.contains("split") }
+        for kind in tables.activity_kinds {
+          if is_lower(tables, split, Activity { ..alone, kind }, found.level) {
+            expect advice.contains("split") and advice.contains("kind")
+          }
+        }
+      }
+    }
+  }
+}
+
+fn is_lower(tables: Tables, study: Study, activity: Activity, level: Level) -> Bool {
+  Int(model.lowest_activity_level(tables, study, activity)) < Int(level)
 }

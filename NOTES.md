@@ -38,7 +38,8 @@ SPEC.md is a brief. Each question has the answer that the program gives today.
   cut the links, remove the names, remove the sensitive fields, or narrow the activities. Each needs
   all of its changes, but may not be the smallest possible.
 - A redesign drops an activity only if no category at that level could take it with any one of its
-  groups, and never drops them all. It never splits a group or changes an activity's kind.
+  groups, and never drops them all. It never splits a group or changes an activity's kind, and a
+  report with no redesigns says so.
 - A redesign may hand a key to a new custodian, who holds nothing else. It never does so with answers.
 - In the report, a control character in a name is shown as U+FFFD. A category for another kind of
   activity is reported as just that, and `--json` has its other unmet conditions.

@@ -99,11 +99,11 @@ classes of fields, categories and forms.
 - That the report and the JSON say all that the review does. Both are read back and compared with it,
   for generated studies.
 - That `review` ends, and doesn't panic, on generated studies.
-- The rest of the rules for redesigns, on generated studies and against a plain model: that any is
-  offered when one exists, including one for the lowest possible level; that they differ and come
-  nearest level first; that each needs all of its changes; that a change does just what it says; that
-  a revised study is valid and keeps its groups whole and its activities' kinds; and that a custodian
-  holds only one file.
+- The rest of the rules for redesigns, on generated studies and against a plain model: that one
+  is offered for the lowest level that's possible without splitting a group or changing an activity's
+  kind; that they differ and come nearest level first; that each needs all of its changes; that a
+  change does just what it says; that a revised study is valid and keeps its groups whole and its
+  activities' kinds; and that a custodian holds only one file.
 - Speed. Finding redesigns can take time that grows with the square of a study's size. With a key
   file for each activity, 500 activities took 3 s, and 1,000 took 13 s and 20 MB.
 

@@ -27,7 +27,10 @@ pub fn text(review: Review) -> Text {
 
   if review.level is not :exempt {
     lines.append(["", "Design changes that would lower the level"])
-    if review.redesigns.is_empty() { lines.push("  None would.") }
+    if review.redesigns.is_empty() {
+      lines.push("  None would, short of splitting a group or changing an activity's kind.")
+    }
+
     for at, redesign in review.redesigns { lines.append(redesign_lines(at + 1, redesign)) }
   }
 

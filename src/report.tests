@@ -131,9 +131,11 @@ fn read_change(line: Str, revised: Study) -> Change? {
   :remove_holder(InFile { file, name })
 }
 
+const no_redesigns = "None would, short of splitting a group or changing an activity's kind."
+
 fn expect_redesigns(options: [Entry], redesigns: [Redesign]) {
   if redesigns.is_empty() {
-    expect options == [Entry { line: "None would.", details: [] }]
+    expect options == [Entry { line: no_redesigns, details: [] }]
     return
   }
 
@@ -192,7 +194,7 @@ test "a researcher isn't told that nothing would help, when leaving out prisoner
   var study = samples.study()
   for _, edit group in study.groups { group.populations.add("prisoners") }
   expect review.review(samples.tables(), samples.study()).redesigns.last()?.level == :exempt
-  expect not text(review.review(samples.tables(), study)).contains("None would")
+  expect not text(review.review(samples.tables(), study)).contains("None would.")
 }
 
 test "a report with no redesigns names each other change that would do" (sketch: WorldSketch) {

@@ -65,7 +65,9 @@ test "says when to remove a feature, when to drop an activity, and when nothing 
     expect run_command("tables study").stdout.ends_with("drop the activity \"mood diary\"\n")
 
     write_file("study", one_trial.replace("classroom_test", "drug_trial"))
-    expect run_command("tables study").stdout.ends_with("lower the level\n  None would.\n")
+    expect run_command("tables study").stdout.ends_with(
+      "lower the level\n  None would, short of splitting a group or changing an activity's kind.\n"
+    )
   })
 }
 

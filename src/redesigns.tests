@@ -1,6 +1,7 @@
 import ./model
+import ./review
 import ./samples
-import ./study { Group }
+import ./study { Activity, Group }
 import ./worlds { WorldSketch }
 
 // Returns the changes of each redesign that gives this level, in a short form.
@@ -147,4 +148,28 @@ test "a redesign keeps what it can of each activity, and gives no answers away" 
       expect revised.files.count((_, file) => file.holders.has(custodian)) == 1
     }
   }
+}
+
+// The kinds of change that a study can need many of.
+type Need = drop_activity
+
+// Reviews a study that needs this many changes of one kind, and returns the size of its longest
+// redesign. test/growth.sh counts the work that it takes.
+fn most_changes(need: Need, count: Int) -> Int {
+  var tables = samples.tables(), study = copy samples.study()
+  for at in 0..count {
+    name = "x{at}"
+    match need {
+      :drop_activity => study.activities[name] = Activity {
+        ..study.activities["reading test"],
+        kind: "drug_trial",
+      }
+    }
+  }
+
+  review.review(tables, study).redesigns.map(redesign => redesign.changes.size).max() else 0
+}
+
+test "a study can need many changes of any one kind" {
+  expect most_changes(each(Need.all), 20) >= 20
 }

@@ -151,7 +151,13 @@ test "a redesign keeps what it can of each activity, and gives no answers away" 
 }
 
 // The kinds of change that a study can need many of.
-type Need = drop_activity
+type Need =
+  | drop_activity
+  | exclude_group
+  | remove_feature
+  | remove_holder
+  | remove_code
+  | remove_field
 
 // Reviews a study that needs this many changes of one kind, and returns the size of its longest
 // redesign. test/growth.sh counts the work that it takes.
@@ -163,6 +169,26 @@ fn most_changes(need: Need, count: Int) -> Int {
       :drop_activity => study.activities[name] = Activity {
         ..study.activities["reading test"],
         kind: "drug_trial",
+      }
+      :exclude_group => {
+        study.groups[name] = Group { populations: worlds.some_names(["prisoners"]) }
+        study.activities["reading test"].groups.add(name)
+      }
+      :remove_feature => {
+        tables.features.add(name)
+        study.activities["reading test"].features.add(name)
+      }
+      :remove_holder => {
+        study.teams.add(name)
+        for _, edit file in study.files { file.holders.add(name) }
+      }
+      :remove_code => {
+        study.codes.add(name)
+        for file in ["roster", "diary entries"] { study.files[file].codes.add(name) }
+      }
+      :remove_field => {
+        tables.fields.identifying.add(name)
+        study.files["roster"].fields.add(name)
       }
     }
   }

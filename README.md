@@ -104,7 +104,9 @@ classes of fields, categories and forms.
   kind; that they differ and come nearest level first; that each needs all of its changes; that a
   change does just what it says; that a revised study is valid and keeps its groups whole and its
   activities' kinds; and that a custodian holds only one file.
-- Speed. Finding redesigns can take time that grows with the square of a study's size. With a key
-  file for each activity, 500 activities took 3 s, and 1,000 took 13 s and 20 MB.
+- Speed. Finding redesigns can take time that grows with the square of a study's size, whichever
+  kind of change it needs. With a key file for each activity, 500 activities took 1 s, and 1,000
+  took 5 s and 20 MB. It can grow with the cube if one file has very many holders, and as many codes
+  or activities: 50 holders and codes took 0.04 s, 200 took 2 s, and 400 took 22 s.
 
 Nothing can check that a description is true. A file or a holder that isn't declared isn't seen.

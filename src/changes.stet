@@ -1,7 +1,7 @@
 // The changes that can be made to a study's design.
 import json { Json }
 import ./names
-import ./study { Study }
+import ./study { Activity, File, Study }
 import ./tables { Fields, SomeNames }
 
 pub data InFile { file: Text, name: Text }
@@ -43,8 +43,8 @@ pub spec fn gains_no_holder(study: Study, changes: [Change], revised: Study) -> 
   }
 }
 
-// Returns the study as it would be after the changes. Each has to name a file or an activity that's
-// still there, and an activity has to keep at least one group.
+// Returns the study as it would be after the changes. An activity has to keep at least one group.
+// The search for redesigns calls this for every change, so it goes through each part only once.
 pub fn apply(fields: Fields, study: Study, changes: [Change]) -> Study {
   claim every name: Text {
     result.activities.has(name) == (study.activities.has(name) and not drops(changes, name))
@@ -52,28 +52,32 @@ pub fn apply(fields: Fields, study: Study, changes: [Change]) -> Study {
 
   claim gains_no_holder(study, changes, result)
 
+  asked = Set.of(changes)
   var revised = study
-  var team_keys = Set.of(study.teams.map(team => names.look_of(team)))
-  for at, change in changes {
-    invariant every name: Text {
-      revised.activities.has(name)
-        == (study.activities.has(name) and not drops(changes[..at], name))
-    }
+  revised.activities.retain((activity, _) => not asked.has(:drop_activity(WholeActivity {
+    activity,
+  })))
 
+  for activity, edit parts in revised.activities { change_activity(activity, edit parts, asked) }
+
+  var team_keys = Set.of(study.teams.map(team => names.look_of(team)))
+  for file, parts in study.files {
     invariant gains_no_holder(study, changes, revised)
 
-    match change {
-      :drop_activity(whole) => revised.activities.retain((name, _) => name != whole.activity)
-      :exclude_group(group) => {
-        edit activity = revised.activities[group.activity]
-        activity.groups = SomeNames.of(without(activity.groups, group.name))
-          else panic("an activity has to keep a group")
-      }
-      :remove_feature(feature) =>
-        revised.activities[feature.activity].features.retain(name => name != feature.name)
-      :remove_holder(team) => remove_holder(edit revised, edit team_keys, team.file, team.name)
-      :remove_code(code) => revised.files[code.file].codes.retain(name => name != code.name)
-      :remove_field(field) => revised.files[field.file].fields.retain(name => name != field.name)
+    var holders = parts.holders.filter(name => not asked.has(:remove_holder(InFile { file, name })))
+
+    // A file that loses its last holder goes to a custodian of its own. One custodian for several
+    // files might be able to join them.
+    if holders.is_empty() {
+      custodian = take_unused_name(edit team_keys, "a new custodian of {file}")
+      revised.teams.add(custodian)
+      holders.add(custodian)
+    }
+
+    revised.files[file] = File {
+      fields: parts.fields.filter(name => not asked.has(:remove_field(InFile { file, name }))),
+      codes: parts.codes.filter(name => not asked.has(:remove_code(InFile { file, name }))),
+      holders,
     }
   }
 
@@ -87,17 +91,10 @@ pub fn apply(fields: Fields, study: Study, changes: [Change]) -> Study {
   revised
 }
 
-// A file that loses its last holder goes to a custodian of its own. One custodian for several files
-// might be able to join them.
-fn remove_holder(edit study: Study, edit team_keys: Set<Text>, file: Text, team: Text) {
-  var holders = without(study.files[file].holders, team)
-  if holders.is_empty() {
-    custodian = take_unused_name(edit team_keys, "a new custodian of {file}")
-    study.teams.add(custodian)
-    holders.add(custodian)
-  }
-
-  study.files[file].holders = holders
+fn change_activity(activity: Text, edit parts: Activity, asked: Set<Change>) {
+  groups = parts.groups.filter(name => not asked.has(:exclude_group(InActivity { activity, name })))
+  parts.groups = SomeNames.of(groups) else panic("an activity has to keep a group")
+  parts.features.retain(name => not asked.has(:remove_feature(InActivity { activity, name })))
 }
 
 fn take_unused_name(edit taken_keys: Set<Text>, wanted: Str) -> Text {
@@ -109,5 +106,3 @@ fn take_unused_name(edit taken_keys: Set<Text>, wanted: Str) -> Text {
 
   name
 }
-
-fn without(all: Set<Text>, unwanted: Text) -> Set<Text> { all.filter(name => name != unwanted) }

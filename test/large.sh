@@ -1,6 +1,6 @@
 #!/bin/sh
-# Reviews a study far larger than a real one, in the shape that's slowest to redesign: each of its
-# 200 activities has its own key, so each needs its own change.
+# Reviews a study far larger than a real one. Each of its 200 activities has its own key, so each
+# needs its own change.
 set -eu
 count=200
 examples=$(cd "$(dirname "$0")/../examples" && pwd)

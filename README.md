@@ -65,8 +65,9 @@ one of the form's triggers hold. A list in a trigger is met by any one of its na
 
 ## What's proved
 
-The proofs start from tables and a study that have been read, and end at what `review` returns. They
-cover every call that returns a review or a refusal.
+The proofs start from tables and a study that have been read, and end at what `review` in
+src/review.stet returns, which the library passes on. They cover every call that returns a review or
+a refusal.
 
 - A description is refused if a name in it or in the tables is undeclared, blank or declared in two
   spellings, if a code has a field's name, if it has no activity, or if a group or a file of answers
@@ -79,8 +80,9 @@ cover every call that returns a review or a refusal.
   all the sensitive ones of the first file, and all the identifying ones of the last.
 - Each activity has a verdict on every category. It says that the activity qualifies if it does, and
   otherwise names just the conditions that it misses.
-- An activity's level is the lowest of the categories that it qualifies for, or else full. A study of
-  people whom no category allows always gets full review.
+- An activity's level is the lowest of the categories that it qualifies for, or else full. It never
+  qualifies for one that's meant for safer data. A study of people whom no category allows always
+  gets full review.
 - Every group is listed, with each form that it needs exactly once, and no other.
 - A redesign's level is that of its revised study, worked out in the same way. That it's lower than
   the study's own is checked on every call. A level has at most five redesigns.
@@ -96,6 +98,7 @@ classes of fields, categories and forms.
   So do an empty list that needs a name, a misspelled part and a name that's repeated.
 - That names count as the same if they differ only in case, spacing or invisible characters.
 - The wording of a refusal, and the exit codes.
+- That another project can add the library, and run the example above.
 - That the report and the JSON say all that the review does. Both are read back and compared with it,
   for generated studies.
 - That `review` ends, and doesn't panic, on generated studies.

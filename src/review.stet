@@ -125,6 +125,29 @@ pub fn review(tables: Tables, study: Study) -> Review {
     }
   }
 
+  // The claims above compare ranks, as the code does, so these two name the levels and exposures.
+  // A study is only exempt if every activity is, and one that needs full review is enough.
+  claim if succeeds {
+    every finding in result.activities {
+      (if result.level is :exempt { finding.level is :exempt })
+        and if finding.level is :full { result.level is :full }
+    }
+  }
+
+  // No activity qualifies for a category that's meant for safer data than its own.
+  claim if succeeds {
+    every finding in result.activities {
+      every tested in finding.tests {
+        if tested.unmet is none and tables.categories.get(tested.category) is some(category) {
+          (if category.max_exposure is :deidentified { finding.exposure is :deidentified })
+            and if finding.exposure is :sensitive_identifiable {
+              category.max_exposure is :sensitive_identifiable
+            }
+        }
+      }
+    }
+  }
+
   tables.check()
   study.check(tables)
 

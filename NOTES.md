@@ -12,6 +12,19 @@ SPEC.md is a brief. Each question has the answer that the program gives today.
   as de-identified. Two teams that share staff have to be declared as one.
 - **Whose level decides a group's forms?** The whole study's, even if the group only takes part in an
   exempt activity, since the study is reviewed as a whole.
+- **Should a list of names count if no activity lists it?** It doesn't, unless answers can be joined
+  to it. So a review of children's records can be exempt with such a list, and need full review once
+  the activity lists it. The alternative is to refuse a file of names that's in no activity and
+  shares no key with another file.
+- **May a group need no form at all?** Yes, at any level, if it sets off no trigger. So a gap in the
+  tables reads as "none". The alternative is to refuse that above exempt review.
+- **Should a redesign split a group?** It doesn't, since "children, prisoners" may mean people who
+  are both. So it leaves out a whole group, or drops an activity, where leaving out some people
+  might do.
+- **Should names that mix alphabets be refused?** They aren't, so "lab" with a Cyrillic "a" is
+  another team, and a key that it holds isn't counted against the lab.
+- **Should the report quote every name?** It doesn't, so the forms "assent" and "assent, written"
+  read as if assent were listed twice. `--json` keeps them apart.
 
 ## Rules that must always hold
 1. A study's level is never lower than that of any activity within it.

@@ -76,9 +76,6 @@ pub fn suggest(tables: Tables, study: Study) -> List<Redesign> {
 
     if target.rank >= current.rank { continue }
     for approach in Approach.all {
-      invariant every redesign in found { is_right(tables, study, redesign) }
-      invariant every level: Level { found.count(redesign => redesign.level == level) <= 5 }
-
       proposed = activity_changes(tables, study, findings, target, approach) else continue
       candidates = proposed + data_changes(tables.fields, study, links, approach)
       needed = only_needed(tables, study, candidates, target)

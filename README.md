@@ -63,6 +63,9 @@ An activity gets the lowest level among the categories that allow everything abo
 review if none does. A group needs a form if, in some activity of that group, all the conditions of
 one of the form's triggers hold. A list in a trigger is met by any one of its names.
 
+A group may need no form, at any level. "none" in the report only means that no trigger was set off,
+as a gap in the tables can cause. It isn't a waiver of consent.
+
 ## What's proved
 
 The proofs start from tables and a study that have been read, and end at what `review` in
@@ -113,3 +116,6 @@ classes of fields, categories and forms.
   or activities: 50 holders and codes took 0.04 s, 200 took 2 s, and 400 took 22 s.
 
 Nothing can check that a description is true. A file or a holder that isn't declared isn't seen.
+
+Names that mix alphabets aren't refused. So "lab" with a Cyrillic "a" can be declared as another
+team, and a key that it holds isn't counted against the lab.

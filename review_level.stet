@@ -12,6 +12,7 @@ import ./src/report as reports
 import ./src/review as reviews
 import ./src/study as studies
 import ./src/tables as rules
+import ./src/unlisted
 
 // The institution's tables.
 pub type Tables = rules.Tables
@@ -33,6 +34,7 @@ pub type Activity = studies.Activity
 pub type Review = reviews.Review
 pub type Connection = reviews.Connection
 pub type Join = linkage.Join
+pub type UnlistedFile = unlisted.UnlistedFile
 pub type Finding = levels.Finding
 pub type CategoryTest = levels.CategoryTest
 pub type Unmet = levels.Unmet

@@ -8,6 +8,10 @@ Who can connect data to names
     joined by participant_id to "roster"
     identified by: name, email
 
+Names that no activity lists
+  "roster", held by sleep lab
+    identified by: name, email
+
 Activities
   mood diary: full, with sensitive and identifiable data
     classroom research (exempt): isn't for this kind of activity

@@ -2,6 +2,7 @@
 import ./levels { CategoryTest, Unmet }
 import ./study { Activity, File, Study }
 import ./tables { Exposure, Fields, Level, Tables }
+import ./unlisted { UnlistedFile }
 
 // Merges the team's files into the first one for as long as any can be, and looks for a name.
 pub fn can_name(fields: Fields, files: Map<Text, File>, team: Str, name: Str) -> Bool {
@@ -75,6 +76,18 @@ pub fn activity_level(tables: Tables, study: Study, activity: Activity) -> Level
 pub fn study_level(tables: Tables, study: Study) -> Level {
   levels = study.activities.map((_, activity) => activity_level(tables, study, activity))
   if levels.has(:full) { :full } else if levels.has(:limited) { :limited } else { :exempt }
+}
+
+pub fn unlisted_names(fields: Fields, study: Study) -> List<UnlistedFile> {
+  var found = List<UnlistedFile>()
+  for name, file in study.files {
+    identifying_fields = file.fields.keys().filter(field => fields.identifying.has(field))
+    if identifying_fields.is_empty() { continue }
+    if study.activities.any((_, activity) => activity.files.has(name)) { continue }
+    found.push(UnlistedFile { file: name, holders: file.holders.keys(), identifying_fields })
+  }
+
+  found
 }
 
 // Collects a form each time that anything calls for it, and then sorts them and drops the repeats.

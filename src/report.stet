@@ -5,6 +5,7 @@ import ./levels { Finding, Unmet }
 import ./redesigns { Redesign }
 import ./review { Connection, Review }
 import ./study { Study }
+import ./unlisted { UnlistedFile }
 
 pub fn text(review: Review) -> Text {
   var lines: List<Text> = ["Study: {review.title}", "Recommended review: {review.level}"]
@@ -12,6 +13,11 @@ pub fn text(review: Review) -> Text {
   lines.append(["", "Who can connect data to names"])
   if review.connections.is_empty() { lines.push("  No one team can.") }
   for connection in review.connections { lines.append(connection_lines(connection)) }
+
+  if not review.unlisted_names.is_empty() {
+    lines.append(["", "Names that no activity lists"])
+    for entry in review.unlisted_names { lines.append(unlisted_lines(entry)) }
+  }
 
   lines.append(["", "Activities"])
   for finding in review.activities { lines.append(finding_lines(finding)) }
@@ -47,6 +53,13 @@ fn connection_lines(connection: Connection) -> List<Text> {
   for join in connection.joins { lines.push("    joined by {join.key} to \"{join.file}\"") }
   lines.push("    identified by: {connection.identifying_fields.join(", ")}")
   lines
+}
+
+fn unlisted_lines(entry: UnlistedFile) -> List<Text> {
+  [
+    "  \"{entry.file}\", held by {entry.holders.join(", ")}",
+    "    identified by: {entry.identifying_fields.join(", ")}",
+  ]
 }
 
 fn finding_lines(finding: Finding) -> List<Text> {

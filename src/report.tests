@@ -61,6 +61,13 @@ fn read_connection(entry: Entry) -> Connection? {
   found
 }
 
+fn read_unlisted(entry: Entry) -> UnlistedFile? {
+  some([file, holders]) = read_as(entry.line, `"#", held by #`) else return none
+  [detail] = entry.details else return none
+  fields = try detail.strip_prefix("identified by: ")
+  UnlistedFile { file, holders: names_in(holders), identifying_fields: names_in(fields) }
+}
+
 const other_kind = Unmet { activity_kind: true, populations: [], features: [], exposure: false }
 
 fn read_finding(entry: Entry, tables: Tables) -> Finding? {
@@ -152,7 +159,8 @@ test "the report says all that the review does, and nothing else" (sketch: World
   found = review.review(tables, study)
   printed = text(found)
   expect printed.starts_with("Study: generated\nRecommended review: {found.level}\n\n")
-  expect printed.count("\n\n") == if found.level is :exempt { 3 } else { 4 }
+  optional_sections = [not found.unlisted_names.is_empty(), found.level is not :exempt]
+  expect printed.count("\n\n") == 3 + optional_sections.count(is_there => is_there)
 
   connections = section(printed, "Who can connect data to names") else []
   if found.connections.is_empty() {
@@ -161,6 +169,11 @@ test "the report says all that the review does, and nothing else" (sketch: World
     expect connections.map(entry => read_connection(entry))
       == found.connections.map(connection => some(connection))
   }
+
+  names = section(printed, "Names that no activity lists")
+  expect (names is none) == found.unlisted_names.is_empty()
+  expect (names else []).map(entry => read_unlisted(entry))
+    == found.unlisted_names.map(entry => some(entry))
 
   expect (section(printed, "Activities") else []).map(entry => read_finding(entry, tables))
     == found.activities.map(finding => some(as_reported(finding)))

@@ -6,6 +6,7 @@ import ./linkage { Holding, Join, Links }
 import ./redesigns { Redesign }
 import ./study { File, Study }
 import ./tables { Fields, Level, Tables }
+import ./unlisted { UnlistedFile }
 
 part proofs/review
 
@@ -22,6 +23,7 @@ pub data Review {
   title: Text,
   level: Level,
   connections: List<Connection>,
+  unlisted_names: List<UnlistedFile>,
   activities: List<Finding>,
   consent: List<GroupForms>,
   redesigns: List<Redesign>,
@@ -160,6 +162,7 @@ pub fn review(tables: Tables, study: Study) -> Review {
     title: study.title,
     level,
     connections: connections(tables.fields, study, links),
+    unlisted_names: unlisted.files_of_names(tables.fields, study),
     activities: findings,
     consent: forms.required(tables, study, findings, level),
     redesigns: redesigns.suggest(tables, study),

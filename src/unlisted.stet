@@ -1,0 +1,19 @@
+// Finds the files of names that no activity lists. They're ordinary, as keys and contact lists are,
+// but leaving one out of an activity can decide a study's level.
+import ./study { Study }
+import ./tables { Fields }
+
+// A file that has an identifying field, and that no activity lists.
+pub data UnlistedFile { file: Text, holders: List<Text>, identifying_fields: List<Text> }
+
+// Gives them in the order of the study's files.
+pub fn files_of_names(fields: Fields, study: Study) -> List<UnlistedFile> {
+  used_files = study.used_files()
+  study.files.keys()
+    .filter(name => study.files[name].has_names(fields) and not used_files.has(name))
+    .map(name => UnlistedFile {
+      file: name,
+      holders: study.files[name].holders.keys(),
+      identifying_fields: study.files[name].fields.intersection(fields.identifying).keys(),
+    })
+}

@@ -90,6 +90,15 @@ pub fn unlisted_names(fields: Fields, study: Study) -> List<UnlistedFile> {
   found
 }
 
+pub fn level_if_listed(tables: Tables, study: Study) -> Level {
+  var listed = study
+  for entry in unlisted_names(tables.fields, study) {
+    for _, edit activity in listed.activities { activity.files.add(entry.file) }
+  }
+
+  study_level(tables, listed)
+}
+
 // Collects a form each time that anything calls for it, and then sorts them and drops the repeats.
 pub fn sorted_forms(tables: Tables, study: Study, group: Str) -> List<Text> {
   level = Int(study_level(tables, study))

@@ -17,6 +17,10 @@ pub fn text(review: Review) -> Text {
   if not review.unlisted_names.is_empty() {
     lines.append(["", "Names that no activity lists"])
     for entry in review.unlisted_names { lines.append(unlisted_lines(entry)) }
+    if_listed = review.level_if_listed
+    if if_listed.rank > review.level.rank {
+      lines.push("  If an activity listed one of these, the study could need {if_listed} review.")
+    }
   }
 
   lines.append(["", "Activities"])

@@ -7,7 +7,7 @@ import ./levels { CategoryTest }
 import ./linkage { Join }
 import ./model
 import ./samples
-import ./study { Activity }
+import ./study { Activity, File }
 import ./tables { Exposure, Level, Tables }
 import ./worlds { WorldSketch }
 
@@ -155,7 +155,7 @@ fn expect_redesigns(options: [Entry], redesigns: [Redesign]) {
 }
 
 test "the report says all that the review does, and nothing else" (sketch: WorldSketch) {
-  (tables, study) = worlds.world(sketch)
+  (tables, study) = worlds.world_with_lists(sketch)
   found = review.review(tables, study)
   printed = text(found)
   expect printed.starts_with("Study: generated\nRecommended review: {found.level}\n\n")
@@ -172,8 +172,14 @@ test "the report says all that the review does, and nothing else" (sketch: World
 
   names = section(printed, "Names that no activity lists")
   expect (names is none) == found.unlisted_names.is_empty()
-  expect (names else []).map(entry => read_unlisted(entry))
-    == found.unlisted_names.map(entry => some(entry))
+  var files: List<Entry> = names else []
+  if Int(found.level_if_listed) > Int(found.level) {
+    line =
+      "If an activity listed one of these, the study could need {found.level_if_listed} review."
+    expect files.pop() == Entry { line, details: [] }
+  }
+
+  expect files.map(entry => read_unlisted(entry)) == found.unlisted_names.map(entry => some(entry))
 
   expect (section(printed, "Activities") else []).map(entry => read_finding(entry, tables))
     == found.activities.map(finding => some(as_reported(finding)))
@@ -236,4 +242,77 @@ test "a report with no redesigns names each other change that would do" (sketch:
 
 fn is_lower(tables: Tables, study: Study, activity: Activity, level: Level) -> Bool {
   Int(model.lowest_activity_level(tables, study, activity)) < Int(level)
+}
+
+const pupil_list = """
+  Names that no activity lists
+    "pupil list", held by lab
+      identified by: name, student_number
+  """
+const could_need_full = "\n  If an activity listed one of these, the study could need full review."
+
+// Expects an exempt study, with just this between the connections and the activities.
+fn expect_exempt_with(study: Study, names_section: Str) {
+  expect text(review.review(samples.tables(), study)).cut_text("\n\nActivities\n").0 == """
+    Study: Marks
+    Recommended review: exempt
+
+    Who can connect data to names
+      No one team can.
+
+    {names_section}
+    """
+}
+
+test "the office sees a list of children that would need full review if it were listed" {
+  var study = samples.marks_study()
+  expect_exempt_with(study, pupil_list + could_need_full)
+
+  study.activities["marks review"].files.add("pupil list")
+  printed = text(review.review(samples.tables(), study))
+  expect printed.contains("Recommended review: full\n")
+  expect not printed.contains("Names that") and not printed.contains("If an activity")
+}
+
+test "a list of adults would need limited review" {
+  var study = samples.marks_study()
+  study.groups["pupils"].populations = worlds.some_names(["adults"])
+  expect_exempt_with(
+    study,
+    "{pupil_list}\n  If an activity listed one of these, the study could need limited review.",
+  )
+}
+
+test "the level if listed is given only if it's higher, and any activity can raise it" {
+  var study = samples.marks_study()
+  study.activities["marks review"].kind = "classroom_test"
+  expect_exempt_with(study, pupil_list)
+  expect review.review(samples.tables(), study).level_if_listed == :exempt
+
+  study.activities["second review"] = Activity {
+    ..study.activities["marks review"],
+    kind: "records_review",
+    files: Set(),
+  }
+
+  expect_exempt_with(study, pupil_list + could_need_full)
+}
+
+test "unlisted files, their holders and their identifying fields keep the study's order" {
+  var study = samples.marks_study()
+  study.teams.add("school office")
+  study.files["contacts"] = File {
+    fields: worlds.some_names(["phone", "device_id", "email"]),
+    codes: Set(),
+    holders: worlds.some_names(["school office", "lab"]),
+  }
+
+  expect_exempt_with(study, """
+    Names that no activity lists
+      "pupil list", held by lab
+        identified by: name, student_number
+      "contacts", held by school office, lab
+        identified by: phone, email
+      If an activity listed one of these, the study could need full review.
+    """)
 }

@@ -24,6 +24,7 @@ pub data Review {
   level: Level,
   connections: List<Connection>,
   unlisted_names: List<UnlistedFile>,
+  level_if_listed: Level,  // The level if every activity listed all of those files.
   activities: List<Finding>,
   consent: List<GroupForms>,
   redesigns: List<Redesign>,
@@ -156,13 +157,15 @@ pub fn review(tables: Tables, study: Study) -> Review {
   links = linkage.trace_links(tables.fields, study.files)
   findings = levels.assess(tables, study, links)
   level = levels.study_level(findings)
+  unlisted_names = unlisted.files_of_names(tables.fields, study)
   proof sensitive_files_are_noticed(tables, study, findings)
   proof only_allowed_people_escape(tables, study, findings)
   Review {
     title: study.title,
     level,
     connections: connections(tables.fields, study, links),
-    unlisted_names: unlisted.files_of_names(tables.fields, study),
+    level_if_listed: unlisted.level_if_listed(tables, study, links, unlisted_names),
+    unlisted_names,
     activities: findings,
     consent: forms.required(tables, study, findings, level),
     redesigns: redesigns.suggest(tables, study),

@@ -185,3 +185,31 @@ pub fn world(sketch: WorldSketch) -> (Tables, Study) {
   chosen = each(samples.tables(), tables(sketch.tables))
   (chosen, study(sketch.study, chosen))
 }
+
+// Most drawn studies need full review or are identifiable already, so an unlisted file of names
+// can't matter to them. This also tries each one as a review of records that nobody can identify,
+// beside a list of names.
+pub fn world_with_lists(sketch: WorldSketch) -> (Tables, Study) {
+  (chosen, drawn) = world(sketch)
+  if each(true, false) { return (chosen, drawn) }
+
+  var records = drawn
+  for _, edit activity in records.activities {
+    activity.features.clear()
+    if activity.kind != "classroom_test" { activity.kind = "records_review" }
+    for name in activity.files {
+      edit file = records.files[name]
+      file.fields.remove_all(chosen.fields.identifying.union(chosen.fields.linking))
+      file.codes.clear()
+    }
+  }
+
+  for _, edit group in records.groups { group.populations = Set.of([group.populations.keys()[0]]) }
+  records.files["list"] = File {
+    fields: Set.of(["phone"]),
+    codes: Set(),
+    holders: some_names(["clinic"]),
+  }
+
+  (chosen, records)
+}

@@ -28,6 +28,30 @@ test "--json prints the whole review" with scenarios {
   })
 }
 
+test "--json always has the unlisted files of names, and the level if listed" with scenarios {
+  with_tool(() => {
+    var study = samples.marks_study()
+    expect_unlisted(
+      study,
+      `[{"file":"pupil list","holders":["lab"],"identifying_fields":["name","student_number"]}]`,
+      "full",
+    )
+
+    study.activities["marks review"].files.add("pupil list")
+    expect_unlisted(study, "[]", "full")
+
+    study.activities["marks review"].kind = "classroom_test"
+    expect_unlisted(study, "[]", "exempt")
+  })
+}
+
+fn expect_unlisted(study: Study, files_json: Str, level: Str) {
+  write_file("study", json.encode(study))
+  output = json.decode<json.Tree>(run_command("tables study --json").stdout)
+  expect output.get("unlisted_names")?.json() == files_json
+  expect output.get("level_if_listed")?.json() == "\"{level}\""
+}
+
 test "says so when nobody can reach a name, and when a group needs no form" with scenarios {
   with_tool(() => {
     write_file("study", samples.study_json.replace(`"name", "email"`, ""))

@@ -71,6 +71,27 @@ pub spec fn is_right_connection(
     }
 }
 
+// Every holder of a file that has names is shown with that file: in a connection if an activity
+// lists it, and otherwise among the unlisted files.
+pub spec fn shows_all_names(
+  fields: Fields,
+  study: Study,
+  listed: [Connection],
+  entries: [UnlistedFile],
+) -> Bool {
+  opaque
+
+  every name: Text, team: Text {
+    if linkage.names_people(fields, study.files, name) and linkage.holds(study.files, team, name) {
+      if study.uses_file(name) {
+        any connection in listed { connection.file == name and connection.team == team }
+      } else {
+        any entry in entries { entry.file == name and entry.holders.has(team) }
+      }
+    }
+  }
+}
+
 // Fails if the tables or the study have a mistake in them.
 pub fn review(tables: Tables, study: Study) -> Review {
   // A faulty description gets no level, and no other is refused.
@@ -87,6 +108,12 @@ pub fn review(tables: Tables, study: Study) -> Review {
   // It says just who can connect which answers to names, and how.
   claim if succeeds {
     are_right_connections(tables.fields, study, result.connections)
+  }
+
+  // It says just which files of names no activity lists, and what listing them would do.
+  claim if succeeds {
+    unlisted.are_right(tables.fields, study, result.unlisted_names)
+      and unlisted.is_level_if_listed(tables, study, result.level_if_listed)
   }
 
   // Every group is listed, with each form that it needs exactly once.
@@ -117,6 +144,11 @@ pub fn review(tables: Tables, study: Study) -> Review {
         any finding in result.activities { finding.exposure is :sensitive_identifiable }
       }
     }
+  }
+
+  // Nobody holds names that the office can't see, whichever file they're in.
+  claim if succeeds {
+    shows_all_names(tables.fields, study, result.connections, result.unlisted_names)
   }
 
   // People whom no category allows are never studied without a full review.
@@ -157,19 +189,34 @@ pub fn review(tables: Tables, study: Study) -> Review {
   links = linkage.trace_links(tables.fields, study.files)
   findings = levels.assess(tables, study, links)
   level = levels.study_level(findings)
+  connected = connections(tables.fields, study, links)
   unlisted_names = unlisted.files_of_names(tables.fields, study)
   proof sensitive_files_are_noticed(tables, study, findings)
   proof only_allowed_people_escape(tables, study, findings)
+  proof all_names_are_shown(tables.fields, study, connected, unlisted_names)
   Review {
     title: study.title,
     level,
-    connections: connections(tables.fields, study, links),
+    connections: connected,
     level_if_listed: unlisted.level_if_listed(tables, study, links, unlisted_names),
     unlisted_names,
     activities: findings,
     consent: forms.required(tables, study, findings, level),
     redesigns: redesigns.suggest(tables, study),
   }
+}
+
+// The office can trust the level if listed: whichever of the unlisted files the researchers then
+// list, and wherever, the new review's level is no higher. It's just that if they list them all.
+pub fn keeps_to_level_if_listed(tables: Tables, study: Study, other: Study) -> ProofOnly<Bool> {
+  claim if succeeds { result }
+
+  promised = review(tables, study).level_if_listed
+  level = review(tables, other).level
+  proof_only(
+    (if unlisted.lists_some(tables.fields, study, other) { level.rank <= promised.rank })
+      and if unlisted.lists_all(tables.fields, study, other) { level == promised }
+  )
 }
 
 fn connections(fields: Fields, study: Study, links: Links) -> List<Connection> {

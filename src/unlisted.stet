@@ -1,27 +1,117 @@
 // Finds the files of names that no activity lists. They're ordinary, as keys and contact lists are,
 // but leaving one out of an activity can decide a study's level.
-import ./levels
+import ./levels { Finding }
 import ./linkage { Links }
-import ./study { Study }
+import ./study { Activity, File, Study }
 import ./tables { Fields, Level, Tables }
+
+part proofs/unlisted
 
 // A file that has an identifying field, and that no activity lists.
 pub data UnlistedFile { file: Text, holders: List<Text>, identifying_fields: List<Text> }
 
+pub spec fn is_unlisted(fields: Fields, study: Study, name: Text) -> Bool {
+  linkage.names_people(fields, study.files, name) and not study.uses_file(name)
+}
+
+// The rule: each unlisted file of names has one entry, and no other file has any.
+pub spec fn are_right(fields: Fields, study: Study, entries: [UnlistedFile]) -> Bool {
+  (every entry in entries { is_right(fields, study.files, entry) }) and every name: Text {
+    entries.count(entry => entry.file == name)
+      == if is_unlisted(fields, study, name) { 1 } else { 0 }
+  }
+}
+
+// An entry has all of its file's holders and identifying fields, and no others.
+pub spec fn is_right(fields: Fields, files: Map<Text, File>, entry: UnlistedFile) -> Bool {
+  file = files.get(entry.file) else return false
+  entry.holders == file.holders.keys() and every field: Text {
+    entry.identifying_fields.has(field)
+      == (file.fields.has(field) and fields.identifying.has(field))
+  }
+}
+
+// Whether `other` is the study with any of its activities listing any of its unlisted files of
+// names.
+pub spec fn lists_some(fields: Fields, study: Study, other: Study) -> Bool {
+  identical(other, Study { ..study, activities: other.activities })
+    and (every name: Text { other.activities.has(name) == study.activities.has(name) })
+    and every name, before in study.activities {
+      other.activities.get(name) is some(after)
+        and identical(after, Activity { ..before, files: after.files })
+        and after.files.has_all(before.files)
+        and every file in after.files { before.files.has(file) or is_unlisted(fields, study, file) }
+    }
+}
+
+// Whether `other` is the study with every activity listing all of them.
+pub spec fn lists_all(fields: Fields, study: Study, other: Study) -> Bool {
+  lists_some(fields, study, other) and every _, activity in other.activities {
+    every file: Text {
+      if is_unlisted(fields, study, file) { activity.files.has(file) }
+    }
+  }
+}
+
+// The rule for the level if listed: no way of listing the files gives a higher one, and listing
+// them all gives just that.
+pub spec fn is_level_if_listed(tables: Tables, study: Study, level: Level) -> Bool {
+  opaque
+
+  every other: Study, findings: List<Finding> {
+    is_level_for(tables, study, other, findings, level)
+  }
+}
+
+pub spec fn is_level_for(
+  tables: Tables,
+  study: Study,
+  other: Study,
+  findings: [Finding],
+  level: Level,
+) -> Bool {
+  if lists_some(tables.fields, study, other) and is_assessed(tables, other, findings) {
+    levels.study_level(findings).rank <= level.rank
+      and if lists_all(tables.fields, study, other) { levels.study_level(findings) == level }
+  }
+}
+
+pub spec fn is_assessed(tables: Tables, study: Study, findings: [Finding]) -> Bool {
+  findings.map(finding => finding.activity) == study.activities.keys()
+    and every finding in findings { levels.is_right(tables, study, finding) }
+}
+
 // Gives them in the order of the study's files.
 pub fn files_of_names(fields: Fields, study: Study) -> List<UnlistedFile> {
+  claim are_right(fields, study, result)
+
   used_files = study.used_files()
-  study.files.keys()
-    .filter(name => study.files[name].has_names(fields) and not used_files.has(name))
-    .map(name => UnlistedFile {
+  var found = List<UnlistedFile>()
+  for name, file in study.files {
+    invariant every entry in found { is_right(fields, study.files, entry) }
+    invariant every other: Text {
+      found.count(entry => entry.file == other)
+        == if is_unlisted(fields, study, other) and not _rest.has(other) { 1 } else { 0 }
+    }
+
+    if used_files.has(name) or not file.has_names(fields) { continue }
+    found.push(UnlistedFile {
       file: name,
-      holders: study.files[name].holders.keys(),
-      identifying_fields: study.files[name].fields.intersection(fields.identifying).keys(),
+      holders: file.holders.keys(),
+      identifying_fields: file.fields.intersection(fields.identifying).keys(),
     })
+  }
+
+  found
 }
 
 // The level that the study would have if every activity listed all of these files.
 pub fn level_if_listed(tables: Tables, study: Study, links: Links, files: [UnlistedFile]) -> Level {
+  proved require linkage.is_exact(tables.fields, study.files, links)
+  proved require study.is_all_reviewed(tables.fields) and are_right(tables.fields, study, files)
+
+  claim is_level_if_listed(tables, study, result)
+
   // A file with answers has to be in an activity, so each of these has names and nothing sensitive.
   // Listing one then does as much as listing them all, without the work for every pair.
   var listed = study
@@ -29,5 +119,14 @@ pub fn level_if_listed(tables: Tables, study: Study, links: Links, files: [Unlis
     for _, edit activity in listed.activities { activity.files.add(first.file) }
   }
 
-  levels.study_level(levels.assess(tables, listed, links))
+  prove each_lists_one(tables.fields, study, listed)
+  findings = levels.assess(tables, listed, links)
+  level = levels.study_level(findings)
+  prove every other: Study, others: List<Finding> {
+    is_level_for(tables, study, other, others, level)
+  } by {
+    one_does_for_all(tables, study, listed, findings, other, others)
+  }
+
+  level
 }

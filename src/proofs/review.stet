@@ -27,3 +27,31 @@ proof fn only_allowed_people_escape(tables: Tables, study: Study, findings: [Fin
     }
   }
 }
+
+// A team that holds a file of names can identify it with no joins.
+proof fn all_names_are_shown(
+  fields: Fields,
+  study: Study,
+  listed: [Connection],
+  entries: [UnlistedFile],
+) {
+  require are_right_connections(fields, study, listed)
+    and unlisted.are_right(fields, study, entries)
+
+  claim shows_all_names(fields, study, listed, entries)
+
+  prove every name: Text, team: Text {
+    if linkage.names_people(fields, study.files, name) and linkage.holds(study.files, team, name) {
+      if study.uses_file(name) {
+        times_listed(listed, team, name) == 1
+      } else {
+        entries.count(entry => entry.file == name) == 1
+      }
+    }
+  } by {
+    prove if linkage.names_people(fields, study.files, name)
+        and linkage.holds(study.files, team, name) {
+      linkage.joins_within(fields, study.files, team, name, 0)
+    }
+  }
+}

@@ -45,7 +45,6 @@ proof fn unlisted_file_only_identifies(fields: Fields, study: Study, name: Text)
   if is_unlisted(fields, study, name) {
     team = study.files[name].holders.key_at(0)
     prove linkage.joins_within(fields, study.files, team, name, 0)
-    prove linkage.can_join(fields, study.files, team, name)
   }
 }
 
@@ -65,22 +64,6 @@ proof fn one_exposes_as_much_as_any(fields: Fields, study: Study, low: Study, hi
   }
 }
 
-proof fn finding_rises(tables: Tables, low: Study, a: Finding, high: Study, b: Finding) {
-  require is_no_more_exposed(tables.fields, low, high)
-  require levels.is_right(tables, low, a) and levels.is_right(tables, high, b)
-
-  claim if a.activity == b.activity { a.level.rank <= b.level.rank }
-
-  if a.activity == b.activity {
-    prove a.exposure.rank <= b.exposure.rank
-    prove every _, category in tables.categories {
-      if levels.qualifies(high, high.activities[b.activity], b.exposure, category) {
-        levels.qualifies(low, low.activities[a.activity], a.exposure, category)
-      }
-    }
-  }
-}
-
 proof fn level_rises(tables: Tables, low: Study, lows: [Finding], high: Study, highs: [Finding]) {
   require is_no_more_exposed(tables.fields, low, high)
   require is_assessed(tables, low, lows) and is_assessed(tables, high, highs)
@@ -95,8 +78,6 @@ proof fn level_rises(tables: Tables, low: Study, lows: [Finding], high: Study, h
     every b in highs {
       if a.activity == b.activity { a.level.rank <= b.level.rank }
     }
-  } by {
-    finding_rises(tables, low, a, high, b)
   }
 }
 
@@ -114,9 +95,11 @@ proof fn one_does_for_all(
   claim is_level_for(tables, study, other, others, levels.study_level(findings))
 
   if lists_some(tables.fields, study, other) and is_assessed(tables, other, others) {
+    // No listing exposes more than `listed` does.
     one_exposes_as_much_as_any(tables.fields, study, other, listed)
     level_rises(tables, other, others, listed, findings)
     if lists_all(tables.fields, study, other) {
+      // Listing them all lists one too, so the same holds the other way round.
       one_exposes_as_much_as_any(tables.fields, study, listed, other)
       level_rises(tables, listed, findings, other, others)
     }

@@ -198,7 +198,7 @@ pub fn review(tables: Tables, study: Study) -> Review {
     title: study.title,
     level,
     connections: connected,
-    level_if_listed: unlisted.level_if_listed(tables, study, links, unlisted_names),
+    level_if_listed: unlisted.level_if_listed(tables, study, links, findings, unlisted_names),
     unlisted_names,
     activities: findings,
     consent: forms.required(tables, study, findings, level),

@@ -105,28 +105,32 @@ pub fn files_of_names(fields: Fields, study: Study) -> List<UnlistedFile> {
   found
 }
 
-// The level that the study would have if every activity listed all of these files.
-pub fn level_if_listed(tables: Tables, study: Study, links: Links, files: [UnlistedFile]) -> Level {
+// The level that the study would have if every activity listed all of these files. `findings` are
+// those of the study as it is.
+pub fn level_if_listed(
+  tables: Tables,
+  study: Study,
+  links: Links,
+  findings: [Finding],
+  files: [UnlistedFile],
+) -> Level {
   proved require linkage.is_exact(tables.fields, study.files, links)
+  proved require is_assessed(tables, study, findings)
   proved require study.is_all_reviewed(tables.fields) and are_right(tables.fields, study, files)
 
   claim is_level_if_listed(tables, study, result)
 
+  if files.is_empty() {
+    proof gives_level_if_listed(tables, study, study, findings)
+    return levels.study_level(findings)
+  }
+
   // A file with answers has to be in an activity, so each of these has names and nothing sensitive.
   // Listing one then does as much as listing them all, without the work for every pair.
   var listed = study
-  if files.first() is some(first) {
-    for _, edit activity in listed.activities { activity.files.add(first.file) }
-  }
+  for _, edit activity in listed.activities { activity.files.add(files[0].file) }
 
-  prove each_lists_one(tables.fields, study, listed)
-  findings = levels.assess(tables, listed, links)
-  level = levels.study_level(findings)
-  prove every other: Study, others: List<Finding> {
-    is_level_for(tables, study, other, others, level)
-  } by {
-    one_does_for_all(tables, study, listed, findings, other, others)
-  }
-
-  level
+  listed_findings = levels.assess(tables, listed, links)
+  proof gives_level_if_listed(tables, study, listed, listed_findings)
+  levels.study_level(listed_findings)
 }

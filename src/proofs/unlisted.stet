@@ -105,3 +105,16 @@ proof fn one_does_for_all(
     }
   }
 }
+
+proof fn gives_level_if_listed(tables: Tables, study: Study, listed: Study, findings: [Finding]) {
+  require study.is_all_reviewed(tables.fields)
+  require each_lists_one(tables.fields, study, listed) and is_assessed(tables, listed, findings)
+
+  claim is_level_if_listed(tables, study, levels.study_level(findings))
+
+  prove every other: Study, others: List<Finding> {
+    is_level_for(tables, study, other, others, levels.study_level(findings))
+  } by {
+    one_does_for_all(tables, study, listed, findings, other, others)
+  }
+}

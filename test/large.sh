@@ -36,3 +36,25 @@ grep -qx '  pupils: parental permission, assent, data authorization' report
 [ "$(grep -c 'Option ., for limited' report)" = 4 ]
 [ "$(grep -c 'leave it with a new custodian' report)" = "$count" ]
 [ "$(grep -c ': full, with sensitive and identifiable data' report)" = "$count" ]
+[ "$(grep -c '^  "key [0-9]*", held by lab$' report)" = "$count" ]
+
+# An exempt study needs no redesigns, so it can be far larger. Listing each of these files of names
+# in each activity would take 400 million entries.
+count=20000
+cat > study.json <<END
+{
+  "title": "Many lists",
+  "teams": ["lab"],
+  "codes": [],
+  "groups": {"pupils": {"populations": ["children"]}},
+  "files": {$(for_each '"list #": {"fields": ["name"], "codes": [], "holders": ["lab"]}')},
+  "activities": {
+    $(for_each '"a#": {"kind": "records_review", "groups": ["pupils"], "features": [], "files": []}')
+  }
+}
+END
+
+timeout 10 "$PROGRAM" "$examples/tables.json" study.json > report
+grep -qx 'Recommended review: exempt' report
+grep -qx '  If an activity listed one of these, the study could need full review.' report
+[ "$(grep -c '^  "list [0-9]*", held by lab$' report)" = "$count" ]

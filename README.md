@@ -48,6 +48,13 @@ identifiable if one team can get from it to an identifying field by any number o
 activity's *exposure* is `deidentified` if none of its files is identifiable, `sensitive_identifiable`
 if one that is has a sensitive field, and otherwise `identifiable`.
 
+A key or a contact list needn't be in an activity. It then counts toward the level only where answers
+can be joined to it, so the review shows it. Each file that has an identifying field and that no
+activity lists is under "Names that no activity lists" in the report, and in `unlisted_names` in the
+JSON and the library's review, with its `file`, `holders` and `identifying_fields`.
+`level_if_listed` is the level that the study would have if every activity listed all of those files,
+or its own level if there are none. The report gives it only if it's higher than the recommended one.
+
 ## Writing the tables
 
 [examples/tables.json](examples/tables.json) is made up, and isn't any institution's policy.
@@ -81,6 +88,11 @@ a refusal.
 - Each team that can join an activity's file to names is listed once with that file, and no other is.
   It can make the joins that are listed, and they end at a file with names. The listed fields are
   all the sensitive ones of the first file, and all the identifying ones of the last.
+- Every file that has names shows in the review, with each of its holders: in a connection if an
+  activity lists it, and otherwise exactly once among the unlisted files of names. No other file is
+  among those, and each has just its own holders and identifying fields.
+- However the activities were to list those files, the study's level wouldn't be higher than the
+  level if listed. It would be just that if every activity listed them all.
 - Each activity has a verdict on every category. It says that the activity qualifies if it does, and
   otherwise names just the conditions that it misses.
 - An activity's level is the lowest of the categories that it qualifies for, or else full. It never
@@ -104,6 +116,8 @@ classes of fields, categories and forms.
 - That another project can add the library, and run the example above.
 - That the report and the JSON say all that the review does. Both are read back and compared with it,
   for generated studies.
+- The order of the unlisted files of names and of their fields, that no field is repeated, and when
+  the report gives the level if listed.
 - That `review` ends, and doesn't panic, on generated studies.
 - The rest of the rules for redesigns, on generated studies and against a plain model: that one
   is offered for the lowest level that's possible without splitting a group or changing an activity's

@@ -48,12 +48,13 @@ identifiable if one team can get from it to an identifying field by any number o
 activity's *exposure* is `deidentified` if none of its files is identifiable, `sensitive_identifiable`
 if one that is has a sensitive field, and otherwise `identifiable`.
 
-A key or a contact list needn't be in an activity. It then counts toward the level only where answers
-can be joined to it, so the review shows it. Each file that has an identifying field and that no
-activity lists is under "Names that no activity lists" in the report, and in `unlisted_names` in the
-JSON and the library's review, with its `file`, `holders` and `identifying_fields`.
-`level_if_listed` is the level that the study would have if every activity listed all of those files,
-or its own level if there are none. The report gives it only if it's higher than the recommended one.
+A key or a contact list needn't be in an activity. It then counts toward the level only where
+answers can be joined to it, but the review still shows it. Each file that has an identifying field
+and that no activity lists is under "Names that no activity lists" in the report, and in
+`unlisted_names` in the JSON and the library's review, with its `file`, `holders` and
+`identifying_fields`. `level_if_listed` is the level that the study would have if every activity
+listed all of those files, or its own level if there are none. The report gives it only if it's
+higher than the recommended one.
 
 ## Writing the tables
 

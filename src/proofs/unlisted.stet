@@ -101,7 +101,6 @@ proof fn one_does_for_all(
     if lists_all(tables.fields, study, other) {
       // Listing them all lists one too, so the same holds the other way round.
       one_exposes_as_much_as_any(tables.fields, study, listed, other)
-      level_rises(tables, listed, findings, other, others)
     }
   }
 }

@@ -48,10 +48,11 @@ pub type WholeActivity = changes.WholeActivity
 // Why a description is refused.
 pub type NameError = names.NameError
 pub type Kind = names.Kind
+pub type TablesError = rules.TablesError
 pub type StudyError = studies.StudyError
 
 // Fails if the tables or the study have a mistake in them. The claims are in src/review.stet.
-pub fn review(tables: Tables, study: Study) -> Review fails NameError | StudyError {
+pub fn review(tables: Tables, study: Study) -> Review fails NameError | TablesError | StudyError {
   reviews.review(tables, study)
 }
 

@@ -3,7 +3,12 @@
     "identifying": ["name", "email", "phone", "student_number", "face_video", "genome"],
     "linking": ["device_id", "ip_address"],
     "sensitive": ["drug_use", "mental_health", "immigration_status", "income", "genome"],
-    "ordinary": ["age_band", "face_video", "opinions", "sleep_hours", "test_score"]
+    "ordinary": ["age_band", "face_video", "opinions", "sleep_hours", "test_score"],
+    "indirect": ["birth_date", "postcode", "sex", "school"],
+    "combinations": {
+      "birth and place": ["birth_date", "postcode", "sex"],
+      "school year": ["school", "birth_date"]
+    }
   },
   "activity_kinds": [
     "survey", "interview", "classroom_test", "behavioral_task", "records_review", "blood_draw",

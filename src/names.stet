@@ -5,6 +5,7 @@ import unicode
 // The things that have names.
 pub table Kind  | noun: Str {
   field         | "field"
+  combination   | "combination"
   activity_kind | "kind of activity"
   population    | "population"
   feature       | "feature"

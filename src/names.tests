@@ -31,6 +31,7 @@ fn disguised(name: Str, disguise: Disguise) -> Text {
 fn declare(kind: Kind, name: Text, edit tables: Tables, edit study: Study) {
   match kind {
     :field => _ = tables.fields.ordinary.add(name)
+    :combination => tables.fields.combinations[name] = ["postcode", "school"]
     :activity_kind => _ = tables.activity_kinds.add(name)
     :population => _ = tables.populations.add(name)
     :feature => _ = tables.features.add(name)

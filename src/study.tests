@@ -48,6 +48,10 @@ test "an identifying field can't pass as a code" {
     == `code "Email" is a field in the tables, so list it as a field`
 }
 
+test "an indirect field isn't an answer, so a file of them needn't be in an activity" {
+  expect refusal(`"name", "email"`, `"birth_date", "postcode", "sex"`) == "accepted"
+}
+
 test "every group and every answer has to belong to an activity" {
   expect refusal(`["undergraduates", "pupils"]`, `["pupils"]`)
     == `group "undergraduates" takes part in no activity`

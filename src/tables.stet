@@ -25,6 +25,10 @@ pub data Fields {
   linking: Set<Text>,      // Joins files as a code does, such as a device's id.
   sensitive: Set<Text>,    // Could harm someone if it were tied to their name.
   ordinary: Set<Text>,
+  indirect: Set<Text> = Set(),  // Matters only in combination, as a postcode does.
+
+  // Each is a list of fields, of any class, that identify a person together.
+  combinations: Map<Text, List<Text>> = Map(),
 }
 
 // An activity that meets all of a category's conditions needs only that category's level. The lists
@@ -61,10 +65,29 @@ pub data Tables {
 
 pub Tables is Json
 
+pub type TablesError =
+  | short_combination(Text)
+  | repeated_field(combination: Text, field: Text)
+  | uncombined_field(Text)
+
+pub TablesError is Shown {
+  fn text(self) -> Text {
+    match self {
+      :short_combination(name) => "combination \"{name}\" needs at least two fields"
+      :repeated_field(name, field) => "combination \"{name}\" has the field \"{field}\" twice"
+      :uncombined_field(field) => "field \"{field}\" is indirect, but no combination has it"
+    }
+  }
+}
+
 internal fn Fields.has(self, field: Str) -> Bool {
   claim result == @all().has(field)
 
-  @identifying.has(field) or @linking.has(field) or @sensitive.has(field) or @ordinary.has(field)
+  @identifying.has(field)
+    or @linking.has(field)
+    or @sensitive.has(field)
+    or @ordinary.has(field)
+    or @indirect.has(field)
 }
 
 internal fn Fields.all(self) -> Set<Text> {
@@ -73,17 +96,31 @@ internal fn Fields.all(self) -> Set<Text> {
       == (@identifying.has(field)
         or @linking.has(field)
         or @sensitive.has(field)
-        or @ordinary.has(field))
+        or @ordinary.has(field)
+        or @indirect.has(field))
   }
 
-  @identifying.union(@linking).union(@sensitive).union(@ordinary)
+  @identifying.union(@linking).union(@sensitive).union(@ordinary).union(@indirect)
 }
 
-// No name is blank or is declared in two spellings, and every name that's used is declared.
+// The fields that are in any combination.
+internal fn Fields.combined(self) -> Set<Text> {
+  claim every field: Text {
+    result.has(field) == any _, combination in @combinations { combination.has(field) }
+  }
+
+  var combined = Set<Text>()
+  for _, combination in @combinations { combined.extend(combination) }
+  combined
+}
+
+// No name is blank or is declared in two spellings, every name that's used is declared, and the
+// combinations are well formed.
 pub spec fn Tables.is_valid(self) -> Bool {
   opaque
 
   names.are_distinct(@fields.all().keys())
+    and @fields.has_valid_combinations()
     and names.are_distinct(@activity_kinds.keys())
     and names.are_distinct(@populations.keys())
     and names.are_distinct(@features.keys())
@@ -105,10 +142,27 @@ pub spec fn Tables.declares_names_in(self, trigger: Trigger) -> Bool {
     and (if trigger.features is some(features) { @features.has_all(features) })
 }
 
-pub fn Tables.check(self) fails names.NameError {
+pub spec fn Fields.has_valid_combinations(self) -> Bool {
+  opaque
+
+  names.are_distinct(@combinations.keys())
+    and (every _, combination in @combinations { @is_valid_combination(combination) })
+    and every field in @indirect {
+      any _, combination in @combinations { combination.has(field) }
+    }
+}
+
+// It has two or more fields, each of which is declared and isn't repeated.
+pub spec fn Fields.is_valid_combination(self, combination: [Text]) -> Bool {
+  combination.size >= 2
+    and every at, field in combination { @has(field) and not combination[..at].has(field) }
+}
+
+pub fn Tables.check(self) fails names.NameError | TablesError {
   claim succeeds == @is_valid()
 
   names.check_declared(:field, @fields.all().keys())
+  @fields.check_combinations()
   names.check_declared(:activity_kind, @activity_kinds.keys())
   names.check_declared(:population, @populations.keys())
   names.check_declared(:feature, @features.keys())
@@ -130,6 +184,31 @@ pub fn Tables.check(self) fails names.NameError {
       if trigger.features is some(features) { @check_features(features, user) }
     }
   }
+}
+
+fn Fields.check_combinations(self) {
+  claim succeeds == @has_valid_combinations()
+
+  names.check_declared(:combination, @combinations.keys())
+  for name, combination in @combinations { @check_combination(name, combination) }
+
+  // A field that's indirect but in no combination would never count against a study.
+  combined = @combined()
+  for field in @indirect {
+    if not combined.has(field) { fail TablesError.uncombined_field(field) }
+  }
+}
+
+fn Fields.check_combination(self, name: Str, combination: [Text]) {
+  claim succeeds == @is_valid_combination(combination)
+
+  if combination.size < 2 { fail TablesError.short_combination(name) }
+  var seen = Set<Text>()
+  for field in combination {
+    if not seen.add(field) { fail TablesError.repeated_field(name, field) }
+  }
+
+  names.check_used(:field, seen, Kind.combination.label(name), field => @has(field))
 }
 
 internal fn Tables.check_kinds(self, used: Set<Text>, used_by: Str) {

@@ -42,3 +42,39 @@ test "a row that could never apply is refused" {
   expect refusal(`[{"max_level": "exempt"}]`, `[]`).contains("needs at least one trigger")
   expect refusal(`"max_level"`, `"min_level": "full", "max_level"`).contains("is above max_level")
 }
+
+// Returns why the example tables are refused with this third combination.
+fn refusal_with(name: Str, fields_json: Str) -> Text {
+  last = `["school", "birth_date"]`
+  refusal(last, "{last}, \"{name}\": {fields_json}")
+}
+
+test "a combination needs two or more declared fields, with none repeated" {
+  expect refusal_with("third", each(`[]`, `["sex"]`))
+    == `combination "third" needs at least two fields`
+  expect refusal_with("third", `["sex", "shoe_size"]`)
+    == `combination "third": "shoe_size" isn't a declared field`
+  expect refusal_with("third", each(`["sex", "sex"]`, `["sex", "school", "sex"]`))
+    == `combination "third" has the field "sex" twice`
+}
+
+test "a combination's fields can be of any class, or be those of another" {
+  expect refusal_with("third", `["name", "device_id", "income", "age_band", "sex"]`) == "accepted"
+  expect refusal_with("third", `["birth_date", "school"]`) == "accepted"
+}
+
+test "a combination's name can't be blank, or have two spellings" {
+  expect refusal_with(" ", `["sex", "school"]`) == "the name of one combination is blank"
+  expect refusal_with("School Year", `["sex", "school"]`)
+    == `"school year" and "School Year" look like the same combination, so spell it one way`
+  expect refusal_with("school year", `["sex", "school"]`).contains("appears twice")
+}
+
+test "an indirect field has to be in a combination, and follows the rules for a field's name" {
+  field = each("shoe_size", "age_band")
+  expect refusal(`"indirect": [`, "\"indirect\": [\"{field}\", ")
+    == "field \"{field}\" is indirect, but no combination has it"
+  expect refusal(`"sex"`, `" "`) == "the name of one field is blank"
+  expect refusal(`"sex"`, `"Email"`)
+    == `"email" and "Email" look like the same field, so spell it one way`
+}

@@ -163,7 +163,7 @@ test "no part of a study can be left out" with scenarios {
   })
 }
 
-test "no part of the tables can be left out, but for a trigger's conditions" with scenarios {
+test "no required part of the tables can be left out" with scenarios {
   with_tool(() => {
     example = json.decode<json.Tree>(samples.tables_json)
     paths = parts_of(example, ["categories"])
@@ -175,13 +175,54 @@ test "no part of the tables can be left out, but for a trigger's conditions" wit
   })
 }
 
+test "tables may leave out the indirect fields and the combinations, but not just the combinations"
+    with scenarios {
+  with_tool(() => {
+    var tables = json.decode<json.Tree>(samples.tables_json)
+    _ = tables.remove_at(["fields", "combinations"])
+    write_file("tables", tables.json())
+    expect run_command("tables study")
+      == refused(1, `tables: field "birth_date" is indirect, but no combination has it`)
+
+    _ = tables.remove_at(["fields", "indirect"])
+    write_file("tables", tables.json())
+    expect run_command("tables study") == CommandResult { stdout: example_report }
+  })
+}
+
+test "a faulty combination is a mistake in the tables" with scenarios {
+  with_tool(() => {
+    for (third, message) in [
+      (`"x": ["sex"]`, `combination "x" needs at least two fields`),
+      (`"x": ["sex", "shoe_size"]`, `combination "x": "shoe_size" isn't a declared field`),
+      (`"x": ["sex", "sex"]`, `combination "x" has the field "sex" twice`),
+      (
+        `"School Year": ["sex", "school"]`,
+        `"school year" and "School Year" look like the same combination, so spell it one way`,
+      ),
+    ] {
+      last = `["school", "birth_date"]`
+      write_file("tables", samples.tables_json.replace(last, "{last}, {third}"))
+      expect run_command("tables study") == refused(1, "tables: {message}")
+    }
+  })
+}
+
+test "a code with an indirect field's name is a mistake in the study" with scenarios {
+  with_tool(() => {
+    write_file("study", samples.study_json.replace("participant_id", "postcode"))
+    expect run_command("tables study")
+      == refused(1, `study: code "postcode" is a field in the tables, so list it as a field`)
+  })
+}
+
 // If any of these were accepted, a file or a condition would be ignored.
 test "a misspelled part, a repeated name or a file that's cut off is refused" with scenarios {
   with_tool(() => {
     write_file("typo", samples.tables_json.replace(`"max_level"`, `"max_levle"`))
     expect run_command("typo study") == refused(
       1,
-      "typo: forms.information sheet[0].max_levle: line 52: max_levle isn't allowed here. Did you mean max_level?",
+      "typo: forms.information sheet[0].max_levle: line 57: max_levle isn't allowed here. Did you mean max_level?",
     )
 
     write_file("typo", samples.study_json.replace("device log", "roster"))

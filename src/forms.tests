@@ -4,7 +4,7 @@ import ./samples
 import ./worlds { WorldSketch }
 
 fn forms_of(study: Study, tables: Tables = samples.tables()) -> List<GroupForms> {
-  findings = levels.assess(tables, study, linkage.trace_links(tables.fields, study.files))
+  findings = levels.assess(tables, study, linkage.trace_links(tables.fields, study.files, :names))
   required(tables, study, findings, levels.study_level(findings))
 }
 

@@ -76,7 +76,7 @@ pub spec fn is_exposure_of(
 }
 
 pub spec fn is_identifiable(fields: Fields, files: Map<Text, File>, name: Text) -> Bool {
-  any team: Text { linkage.can_join(fields, files, team, name) }
+  any team: Text { linkage.can_join(fields, files, :names, team, name) }
 }
 
 pub spec fn is_sensitive_identifiable(fields: Fields, files: Map<Text, File>, name: Text) -> Bool {
@@ -103,7 +103,7 @@ pub spec fn qualifies(
 
 // Gives a finding for each activity, in the study's order.
 pub fn assess(tables: Tables, study: Study, links: Links) -> List<Finding> {
-  proved require linkage.is_exact(tables.fields, study.files, links)
+  proved require linkage.is_exact(tables.fields, study.files, :names, links)
 
   claim result.map(finding => finding.activity) == study.activities.keys()
   claim every finding in result { is_right(tables, study, finding) }
@@ -119,7 +119,7 @@ pub fn study_level(findings: [Finding]) -> Level {
 }
 
 fn assess_activity(tables: Tables, study: Study, links: Links, name: Text) -> Finding {
-  proved require linkage.is_exact(tables.fields, study.files, links)
+  proved require linkage.is_exact(tables.fields, study.files, :names, links)
 
   claim result.activity == name and is_right(tables, study, result)
 
@@ -154,7 +154,7 @@ fn exposure_of(
   links: Links,
   activity: Activity,
 ) -> Exposure {
-  proved require linkage.is_exact(fields, files, links)
+  proved require linkage.is_exact(fields, files, :names, links)
 
   claim is_exposure_of(fields, files, activity, result)
 

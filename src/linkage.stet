@@ -1,4 +1,4 @@
-// Works out which teams can join which files to names.
+// Works out which teams can join which files to names, or to some other field.
 import ./study { File }
 import ./tables { Fields }
 
@@ -7,16 +7,25 @@ part proofs/linkage
 // One team's copy of one file.
 pub data Holding { team: Text, file: Text }
 
-// How a team gets from a file to names: the file has them, or it shares a key with one that's fewer
-// joins away from them.
-pub type Link = has_names | joined(key: Text, nearer: Text, joins: Size)
+// What a search looks for: any identifying field, or one given field.
+pub type Goal = names | field(Text)
 
-// The holdings that their teams can join to names.
+// How a team gets from a file to the goal: the file has it, or shares a key with one that's fewer
+// joins away from it.
+pub type Link = arrived | joined(key: Text, nearer: Text, joins: Size)
+
+// The holdings that their teams can join to the goal.
 pub type Links = Map<Holding, Link>
 
-// The rule: a team can join a file to names if some number of joins gets it there.
-pub spec fn can_join(fields: Fields, files: Map<Text, File>, team: Text, name: Text) -> Bool {
-  any limit: JoinLimit { joins_within(fields, files, team, name, limit.joins) }
+// The rule: a team can join a file to the goal if some number of joins gets it there.
+pub spec fn can_join(
+  fields: Fields,
+  files: Map<Text, File>,
+  goal: Goal,
+  team: Text,
+  name: Text,
+) -> Bool {
+  any limit: JoinLimit { joins_within(fields, files, goal, team, name, limit.joins) }
 }
 
 pub spec data JoinLimit { joins: Int }
@@ -24,6 +33,7 @@ pub spec data JoinLimit { joins: Int }
 pub spec fn joins_within(
   fields: Fields,
   files: Map<Text, File>,
+  goal: Goal,
   team: Text,
   name: Text,
   joins: Int,
@@ -31,12 +41,12 @@ pub spec fn joins_within(
   decreases max(joins, 0)
 
   if not holds(files, team, name) { return false }
-  if names_people(fields, files, name) { return true }
+  if has_goal(fields, files, goal, name) { return true }
   joins > 0 and any other: Text {
     any key: Text {
       has_key(fields, files, name, key)
         and has_key(fields, files, other, key)
-        and joins_within(fields, files, team, other, joins - 1)
+        and joins_within(fields, files, goal, team, other, joins - 1)
     }
   }
 }
@@ -45,8 +55,11 @@ pub spec fn holds(files: Map<Text, File>, team: Text, name: Text) -> Bool {
   files.get(name) is some(file) and file.holders.has(team)
 }
 
-pub spec fn names_people(fields: Fields, files: Map<Text, File>, name: Text) -> Bool {
-  files.get(name) is some(file) and any field in file.fields { fields.identifying.has(field) }
+pub spec fn has_goal(fields: Fields, files: Map<Text, File>, goal: Goal, name: Text) -> Bool {
+  files.get(name) is some(file) and match goal {
+    :names => any field in file.fields { fields.identifying.has(field) }
+    :field(field) => file.fields.has(field)
+  }
 }
 
 pub spec fn has_key(fields: Fields, files: Map<Text, File>, name: Text, key: Text) -> Bool {
@@ -54,17 +67,22 @@ pub spec fn has_key(fields: Fields, files: Map<Text, File>, name: Text, key: Tex
     and (file.codes.has(key) or (file.fields.has(key) and fields.linking.has(key)))
 }
 
-pub spec fn is_exact(fields: Fields, files: Map<Text, File>, links: Links) -> Bool {
+pub spec fn is_exact(fields: Fields, files: Map<Text, File>, goal: Goal, links: Links) -> Bool {
   every holding: Holding {
-    links.has(holding) == can_join(fields, files, holding.team, holding.file)
+    links.has(holding) == can_join(fields, files, goal, holding.team, holding.file)
   }
 }
 
-// Each link is a real step toward names, and the file that it leads to has a link of its own.
-pub spec fn has_real_steps(fields: Fields, files: Map<Text, File>, links: Links) -> Bool {
+// Each link is a real step toward the goal, and the file that it leads to has a link of its own.
+pub spec fn has_real_steps(
+  fields: Fields,
+  files: Map<Text, File>,
+  goal: Goal,
+  links: Links,
+) -> Bool {
   every holding, link in links {
     holds(files, holding.team, holding.file) and match link {
-      :has_names => names_people(fields, files, holding.file)
+      :arrived => has_goal(fields, files, goal, holding.file)
       :joined(key, nearer, _) => has_key(fields, files, holding.file, key)
         and has_key(fields, files, nearer, key)
         and links.has(Holding { team: holding.team, file: nearer })
@@ -72,47 +90,48 @@ pub spec fn has_real_steps(fields: Fields, files: Map<Text, File>, links: Links)
   }
 }
 
-// Searches outward from the files that have names, so each link leads to them by the fewest joins.
-pub fn trace_links(fields: Fields, files: Map<Text, File>) -> Links {
-  claim is_exact(fields, files, result) and has_real_steps(fields, files, result)
+// Searches outward from the files that have the goal, so each link leads to one by the fewest
+// joins. They're queued in the study's order, so on a tie it leads to the first.
+pub fn trace_links(fields: Fields, files: Map<Text, File>, goal: Goal) -> Links {
+  claim is_exact(fields, files, goal, result) and has_real_steps(fields, files, goal, result)
 
-  var links = links_of_named_files(fields, files)
+  var links = links_of_goal_files(fields, files, goal)
   var unfollowed = files_by_key(fields, files), next = 0
 
   // The links are kept in the order that they were found, so they serve as the search's queue.
   while next < links.size {
     // Every link found is real.
-    invariant has_named_files(fields, files, links) and is_sound(fields, files, links)
+    invariant has_goal_files(fields, files, goal, links) and is_sound(fields, files, goal, links)
 
     // Each one before `next` has had all of its keys followed, so in the end none is missed.
     invariant every at in 0..next { is_followed(fields, files, unfollowed, links.key_at(at)) }
 
     holding = copy links.key_at(next)
-    follow_keys(fields, files, holding, edit unfollowed, edit links)
+    follow_keys(fields, files, goal, holding, edit unfollowed, edit links)
     next += 1
   }
 
   proof closed_when_all_are_followed(fields, files, unfollowed, links)
-  proof exact_when_closed_and_sound(fields, files, links)
+  proof exact_when_closed_and_sound(fields, files, goal, links)
   links
 }
 
-fn links_of_named_files(fields: Fields, files: Map<Text, File>) -> Links {
-  claim has_named_files(fields, files, result) and is_sound(fields, files, result)
+fn links_of_goal_files(fields: Fields, files: Map<Text, File>, goal: Goal) -> Links {
+  claim has_goal_files(fields, files, goal, result) and is_sound(fields, files, goal, result)
 
   var links = Links()
   for name, file in files {
-    invariant is_sound(fields, files, links)
+    invariant is_sound(fields, files, goal, links)
     invariant every holding: Holding {
-      if holds(files, holding.team, holding.file) and names_people(fields, files, holding.file) {
+      if holds(files, holding.team, holding.file) and has_goal(fields, files, goal, holding.file) {
         _rest.has(holding.file) or links.has(holding)
       }
     }
 
-    if not file.has_names(fields) { continue }
+    if not goal.is_in(fields, file) { continue }
     spec before = links
     for team in file.holders {
-      invariant is_sound(fields, files, links)
+      invariant is_sound(fields, files, goal, links)
       invariant every holding: Holding {
         if before.has(holding) { links.has(holding) }
       }
@@ -121,11 +140,18 @@ fn links_of_named_files(fields: Fields, files: Map<Text, File>) -> Links {
         _rest.has(holder) or links.has(Holding { team: holder, file: name })
       }
 
-      links[Holding { team, file: name }] = :has_names
+      links[Holding { team, file: name }] = :arrived
     }
   }
 
   links
+}
+
+fn Goal.is_in(self, fields: Fields, file: File) -> Bool {
+  match self {
+    :names => file.has_names(fields)
+    :field(field) => file.fields.has(field)
+  }
 }
 
 // For each team and key, the files that the team holds with that key.
@@ -185,15 +211,16 @@ fn add_to_index(edit index: KeyIndex, name: Text, teams: Set<Text>, file_keys: S
 fn follow_keys(
   fields: Fields,
   files: Map<Text, File>,
+  goal: Goal,
   from: Holding,
   edit unfollowed: KeyIndex,
   edit links: Links,
 ) {
-  proved require links.has(from) and is_sound(fields, files, links)
+  proved require links.has(from) and is_sound(fields, files, goal, links)
   proved require lists_only_keyed_files(fields, files, unfollowed)
   proved require misses_no_keyed_file(fields, files, unfollowed, links)
 
-  claim is_sound(fields, files, links) and extends(links, old links)
+  claim is_sound(fields, files, goal, links) and extends(links, old links)
   claim lists_only_keyed_files(fields, files, unfollowed)
   claim misses_no_keyed_file(fields, files, unfollowed, links)
   claim is_followed(fields, files, unfollowed, from)
@@ -204,7 +231,7 @@ fn follow_keys(
   joins = links[from].joins() + 1
   file_keys = keys(fields, files[from.file])
   for key in file_keys {
-    invariant is_sound(fields, files, links) and extends(links, old links)
+    invariant is_sound(fields, files, goal, links) and extends(links, old links)
     invariant lists_only_keyed_files(fields, files, unfollowed)
     invariant misses_no_keyed_file(fields, files, unfollowed, links)
     invariant every pair: (Text, Text) {
@@ -217,10 +244,10 @@ fn follow_keys(
       }
     }
 
-    prove joins_within(fields, files, from.team, from.file, joins - 1)
+    prove joins_within(fields, files, goal, from.team, from.file, joins - 1)
     prove every name: Text {
       if lists(unfollowed, from.team, key, name) {
-        joins_within(fields, files, from.team, name, joins)
+        joins_within(fields, files, goal, from.team, name, joins)
       }
     }
 
@@ -270,26 +297,27 @@ fn keys(fields: Fields, file: File) -> Set<Text> {
   file.codes.union(file.fields.intersection(fields.linking))
 }
 
-// Whether any team that holds the file can join it to names.
+// Whether any team that holds the file can join it to the goal.
 pub fn is_linked(links: Links, name: Text, file: File) -> Bool {
   claim result == any team in file.holders { links.has(Holding { team, file: name }) }
 
   file.holders.any(team => links.has(Holding { team, file: name }))
 }
 
-// One join on the way to names: by this key, to this file.
+// One join on the way to the goal: by this key, to this file.
 pub data Join { key: Text, file: Text }
 
 // The rule for a route: the team holds every file on it, each join is by a key that both of its
-// files have, and the last file has names.
+// files have, and the last file has the goal.
 pub spec fn is_route(
   fields: Fields,
   files: Map<Text, File>,
+  goal: Goal,
   start: Holding,
   joins: [Join],
 ) -> Bool {
   holds(files, start.team, start.file)
-    and names_people(fields, files, file_after(start.file, joins, joins.size))
+    and has_goal(fields, files, goal, file_after(start.file, joins, joins.size))
     and every at, join in joins {
       holds(files, start.team, join.file)
         and has_key(fields, files, file_after(start.file, joins, at), join.key)
@@ -302,13 +330,13 @@ pub spec fn file_after(start: Text, joins: [Join], count: Int) -> Text {
   if 0 < count <= joins.size { joins[count - 1].file } else { start }
 }
 
-// Returns the joins that lead from the holding to a file with names, or none if its team has no
+// Returns the joins that lead from the holding to a file with the goal, or none if its team has no
 // way.
 pub fn route(links: Links, holding: Holding) -> List<Join>? {
   claim (result is not none) == links.has(holding)
-  claim every fields: Fields, files: Map<Text, File> {
-    if has_real_steps(fields, files, links) and result is some(joins) {
-      is_route(fields, files, holding, joins)
+  claim every fields: Fields, files: Map<Text, File>, goal: Goal {
+    if has_real_steps(fields, files, goal, links) and result is some(joins) {
+      is_route(fields, files, goal, holding, joins)
     }
   }
 

@@ -1,9 +1,9 @@
 import ./model
 import ./samples
-import ./worlds { FieldSketch, FileSketch, Team }
+import ./worlds { FieldSketch, FileSketch, Indirect, Team }
 
 fn route_in(files: Map<Text, File>, team: Str, file: Str) -> List<Join>? {
-  route(trace_links(samples.tables().fields, files), Holding { team, file })
+  route(trace_links(samples.tables().fields, files, :names), Holding { team, file })
 }
 
 test "a team reaches names through a linking field and then a code" {
@@ -51,11 +51,54 @@ test "agrees with merging each team's files" (
 ) {
   fields = each(samples.tables().fields, worlds.fields(reclassed))
   files = worlds.files(sketches.first_items(8))
-  links = trace_links(fields, files)
+  links = trace_links(fields, files, :names)
   for team in Team.all {
     for file, _ in files {
       is_linked = route(links, Holding { team: team.name, file }) is not none
       expect is_linked == model.can_name(fields, files, team.name, file)
+    }
+  }
+}
+
+test "of two files that are as near, the route is to the first, whichever key comes first" {
+  var files = Map<Text, File>()
+  for (name, field, codes) in [
+    ("far", "sex", "e"),
+    ("first", "sex", "d e"),
+    ("second", "sex", "c"),
+    ("toward second", "opinions", "a c"),
+    ("toward first", "opinions", "b d"),
+    ("answers", "opinions", "a b"),
+  ] {
+    files[name] = File {
+      fields: Set.of([Text(field)]),
+      codes: Set.of(codes.words().map(code => Text(code))),
+      holders: worlds.some_names(["lab"]),
+    }
+  }
+
+  links = trace_links(samples.tables().fields, files, :field("sex"))
+  expect route(links, Holding { team: "lab", file: "answers" }) is some(joins)
+    and joins == [Join { key: "b", file: "toward first" }, Join { key: "d", file: "first" }]
+}
+
+test "a route to a field is a shortest one, to the first of the nearest files" (
+  sketches: List<FileSketch>,
+  reclassed: List<FieldSketch>,
+  field: Indirect,
+) {
+  fields = each(samples.tables().fields, worlds.fields(reclassed))
+  files = worlds.files(sketches.first_items(8))
+  links = trace_links(fields, files, :field(field.name))
+  for team in Team.all {
+    for file, _ in files {
+      expected = model.nearest(fields, files, team.name, file, field.name)
+      if route(links, Holding { team: team.name, file }) is some(joins) {
+        expect model.end_of(fields, files, team.name, file, joins) is some(end)
+          and expected == (end, joins.size)
+      } else {
+        expect expected is none
+      }
     }
   }
 }

@@ -1,5 +1,6 @@
 // A slow, plain version of the rules, written from SPEC.md. It calls none of the library's code.
 import ./levels { CategoryTest, Unmet }
+import ./linkage { Join }
 import ./study { Activity, File, Study }
 import ./tables { Exposure, Fields, Level, Tables }
 import ./unlisted { UnlistedFile }
@@ -19,6 +20,56 @@ pub fn can_name(fields: Fields, files: Map<Text, File>, team: Str, name: Str) ->
   }
 
   columns.any(column => fields.identifying.has(column))
+}
+
+fn has_key(fields: Fields, file: File, key: Str) -> Bool {
+  file.codes.has(key) or (file.fields.has(key) and fields.linking.has(key))
+}
+
+// Returns the file with this field that the team can reach in the fewest joins, or on a tie the
+// first in the study, and the number of joins.
+pub fn nearest(
+  fields: Fields,
+  files: Map<Text, File>,
+  team: Str,
+  name: Str,
+  field: Str,
+) -> (Text, Int)? {
+  held = files.filter((_, file) => file.holders.has(team))
+  var reached = held.filter((other, _) => other == name)
+  for joins in 0..held.size {
+    for other, file in reached {
+      if file.fields.has(field) { return (other, joins) }
+    }
+
+    keys = fields.linking.union(Set.of(reached.values().flat_map(file => file.codes.keys())))
+      .filter(key => reached.any((_, file) => has_key(fields, file, key)))
+    reached = held.filter(
+      (other, file) => reached.has(other) or keys.any(key => has_key(fields, file, key))
+    )
+  }
+
+  none
+}
+
+// Returns the file where the joins end, or none if the team can't make one of them.
+pub fn end_of(
+  fields: Fields,
+  files: Map<Text, File>,
+  team: Str,
+  name: Str,
+  joins: [Join],
+) -> Text? {
+  var at = Text(name)
+  for join in joins {
+    for end in [files[at], files[join.file]] {
+      if not end.holders.has(team) or not has_key(fields, end, join.key) { return none }
+    }
+
+    at = join.file
+  }
+
+  at
 }
 
 pub fn exposure(tables: Tables, study: Study, activity: Activity) -> Exposure {

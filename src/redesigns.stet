@@ -66,7 +66,7 @@ pub fn suggest(tables: Tables, study: Study) -> List<Redesign> {
   claim every redesign in result { is_right(tables, study, redesign) }
   claim every level: Level { result.count(redesign => redesign.level == level) <= 5 }
 
-  links = linkage.trace_links(tables.fields, study.files)
+  links = linkage.trace_links(tables.fields, study.files, :names)
   findings = levels.assess(tables, study, links)
   current = levels.study_level(findings)
 
@@ -97,7 +97,9 @@ pub fn suggest(tables: Tables, study: Study) -> List<Redesign> {
 }
 
 pub fn level_of(tables: Tables, study: Study) -> Level {
-  levels.study_level(levels.assess(tables, study, linkage.trace_links(tables.fields, study.files)))
+  levels.study_level(
+    levels.assess(tables, study, linkage.trace_links(tables.fields, study.files, :names))
+  )
 }
 
 // Fits each activity that's above the target to a category, apart from its data, or else drops it.

@@ -40,7 +40,7 @@ pub spec fn are_right_connections(fields: Fields, study: Study, listed: [Connect
   (every connection in listed { is_right_connection(fields, study.files, connection) })
     and every team: Text, file: Text {
       times_listed(listed, team, file)
-        == if study.uses_file(file) and linkage.can_join(fields, study.files, team, file) {
+        == if study.uses_file(file) and linkage.can_join(fields, study.files, :names, team, file) {
           1
         } else {
           0
@@ -62,7 +62,13 @@ pub spec fn is_right_connection(
   joins = connection.joins
   start = files.get(connection.file) else return false
   end = files.get(linkage.file_after(connection.file, joins, joins.size)) else return false
-  linkage.is_route(fields, files, Holding { team: connection.team, file: connection.file }, joins)
+  linkage.is_route(
+    fields,
+    files,
+    :names,
+    Holding { team: connection.team, file: connection.file },
+    joins,
+  )
     and every field: Text {
       connection.sensitive_fields.has(field)
           == (start.fields.has(field) and fields.sensitive.has(field))
@@ -82,7 +88,8 @@ pub spec fn shows_all_names(
   opaque
 
   every name: Text, team: Text {
-    if linkage.names_people(fields, study.files, name) and linkage.holds(study.files, team, name) {
+    if linkage.has_goal(fields, study.files, :names, name)
+        and linkage.holds(study.files, team, name) {
       if study.uses_file(name) {
         any connection in listed { connection.file == name and connection.team == team }
       } else {
@@ -186,7 +193,7 @@ pub fn review(tables: Tables, study: Study) -> Review {
   tables.check()
   study.check(tables)
 
-  links = linkage.trace_links(tables.fields, study.files)
+  links = linkage.trace_links(tables.fields, study.files, :names)
   findings = levels.assess(tables, study, links)
   level = levels.study_level(findings)
   connected = connections(tables.fields, study, links)
@@ -220,8 +227,8 @@ pub fn keeps_to_level_if_listed(tables: Tables, study: Study, other: Study) -> P
 }
 
 fn connections(fields: Fields, study: Study, links: Links) -> List<Connection> {
-  proved require linkage.is_exact(fields, study.files, links)
-  proved require linkage.has_real_steps(fields, study.files, links)
+  proved require linkage.is_exact(fields, study.files, :names, links)
+  proved require linkage.has_real_steps(fields, study.files, :names, links)
 
   claim are_right_connections(fields, study, result)
 
@@ -267,7 +274,7 @@ fn connection(
   start: Holding,
   take joins: List<Join>,
 ) -> Connection {
-  proved require linkage.is_route(fields, files, start, joins)
+  proved require linkage.is_route(fields, files, :names, start, joins)
 
   claim result.team == start.team and result.file == start.file
   claim is_right_connection(fields, files, result)

@@ -11,7 +11,7 @@ part proofs/unlisted
 pub data UnlistedFile { file: Text, holders: List<Text>, identifying_fields: List<Text> }
 
 pub spec fn is_unlisted(fields: Fields, study: Study, name: Text) -> Bool {
-  linkage.names_people(fields, study.files, name) and not study.uses_file(name)
+  linkage.has_goal(fields, study.files, :names, name) and not study.uses_file(name)
 }
 
 // The rule: each unlisted file of names has one entry, and no other file has any.
@@ -114,7 +114,7 @@ pub fn level_if_listed(
   findings: [Finding],
   files: [UnlistedFile],
 ) -> Level {
-  proved require linkage.is_exact(tables.fields, study.files, links)
+  proved require linkage.is_exact(tables.fields, study.files, :names, links)
   proved require is_assessed(tables, study, findings)
   proved require study.is_all_reviewed(tables.fields) and are_right(tables.fields, study, files)
 

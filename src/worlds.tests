@@ -7,7 +7,14 @@ pub type Team = lab | clinic | registry
 pub type Code = pid | sid | vid
 pub type Field = name | email | genome | device_id | drug_use | income | opinions
 
-pub data FileSketch { fields: List<Field>, codes: List<Code>, holders: (Team, Team, Team?) }
+pub type Indirect = birth_date | postcode | sex | school
+
+pub data FileSketch {
+  fields: List<Field>,
+  indirect: List<Indirect>,
+  codes: List<Code>,
+  holders: (Team, Team, Team?),
+}
 
 pub fn some_names(names: [Str]) -> SomeNames { Set.of(names.map(name => Text(name))) }
 
@@ -17,7 +24,10 @@ pub fn files(sketches: [FileSketch]) -> Map<Text, File> {
   for at, sketch in sketches {
     (first, second, third) = sketch.holders
     files["f{at}"] = File {
-      fields: Set.of(sketch.fields.first_items(3).map(field => "{field}")),
+      fields: Set.of(
+        sketch.fields.first_items(3).map(field => "{field}")
+          + sketch.indirect.first_items(3).map(field => "{field}")
+      ),
       codes: Set.of(sketch.codes.first_items(2).map(code => "{code}")),
       holders: some_names([first.name, second.name, (third else first).name]),
     }

@@ -1,17 +1,17 @@
-// Why the search finds exactly the holdings that can be joined to names.
+// Why the search finds exactly the holdings that can be joined to the goal.
 part of linkage
 
-spec fn has_named_files(fields: Fields, files: Map<Text, File>, links: Links) -> Bool {
+spec fn has_goal_files(fields: Fields, files: Map<Text, File>, goal: Goal, links: Links) -> Bool {
   every holding: Holding {
-    if holds(files, holding.team, holding.file) and names_people(fields, files, holding.file) {
+    if holds(files, holding.team, holding.file) and has_goal(fields, files, goal, holding.file) {
       links.has(holding)
     }
   }
 }
 
-spec fn is_sound(fields: Fields, files: Map<Text, File>, links: Links) -> Bool {
-  has_real_steps(fields, files, links) and every holding, link in links {
-    joins_within(fields, files, holding.team, holding.file, link.joins())
+spec fn is_sound(fields: Fields, files: Map<Text, File>, goal: Goal, links: Links) -> Bool {
+  has_real_steps(fields, files, goal, links) and every holding, link in links {
+    joins_within(fields, files, goal, holding.team, holding.file, link.joins())
   }
 }
 
@@ -87,24 +87,28 @@ proof fn closed_when_all_are_followed(
 proof fn closed_links_miss_nothing(
   fields: Fields,
   files: Map<Text, File>,
+  goal: Goal,
   links: Links,
   holding: Holding,
   joins: Int,
 ) {
-  require has_named_files(fields, files, links) and is_closed(fields, files, links)
+  require has_goal_files(fields, files, goal, links) and is_closed(fields, files, links)
   decreases max(joins, 0)
 
-  claim if joins_within(fields, files, holding.team, holding.file, joins) { links.has(holding) }
+  claim if joins_within(fields, files, goal, holding.team, holding.file, joins) {
+    links.has(holding)
+  }
 
   if joins > 0 {
     prove every other: Text {
-      if joins_within(fields, files, holding.team, other, joins - 1) {
+      if joins_within(fields, files, goal, holding.team, other, joins - 1) {
         links.has(Holding { team: holding.team, file: other })
       }
     } by {
       closed_links_miss_nothing(
         fields,
         files,
+        goal,
         links,
         Holding { team: holding.team, file: other },
         joins - 1,
@@ -113,17 +117,24 @@ proof fn closed_links_miss_nothing(
   }
 }
 
-proof fn exact_when_closed_and_sound(fields: Fields, files: Map<Text, File>, links: Links) {
-  require has_named_files(fields, files, links) and is_closed(fields, files, links)
-  require is_sound(fields, files, links)
+proof fn exact_when_closed_and_sound(
+  fields: Fields,
+  files: Map<Text, File>,
+  goal: Goal,
+  links: Links,
+) {
+  require has_goal_files(fields, files, goal, links) and is_closed(fields, files, links)
+  require is_sound(fields, files, goal, links)
 
   claim every holding: Holding {
-    links.has(holding) == can_join(fields, files, holding.team, holding.file)
+    links.has(holding) == can_join(fields, files, goal, holding.team, holding.file)
   } by {
     prove every limit: JoinLimit {
-      if joins_within(fields, files, holding.team, holding.file, limit.joins) { links.has(holding) }
+      if joins_within(fields, files, goal, holding.team, holding.file, limit.joins) {
+        links.has(holding)
+      }
     } by {
-      closed_links_miss_nothing(fields, files, links, holding, limit.joins)
+      closed_links_miss_nothing(fields, files, goal, links, holding, limit.joins)
     }
   }
 }

@@ -41,7 +41,8 @@ proof fn all_names_are_shown(
   claim shows_all_names(fields, study, listed, entries)
 
   prove every name: Text, team: Text {
-    if linkage.names_people(fields, study.files, name) and linkage.holds(study.files, team, name) {
+    if linkage.has_goal(fields, study.files, :names, name)
+        and linkage.holds(study.files, team, name) {
       if study.uses_file(name) {
         times_listed(listed, team, name) == 1
       } else {
@@ -49,9 +50,9 @@ proof fn all_names_are_shown(
       }
     }
   } by {
-    prove if linkage.names_people(fields, study.files, name)
+    prove if linkage.has_goal(fields, study.files, :names, name)
         and linkage.holds(study.files, team, name) {
-      linkage.joins_within(fields, study.files, team, name, 0)
+      linkage.joins_within(fields, study.files, :names, team, name, 0)
     }
   }
 }

@@ -44,7 +44,7 @@ proof fn unlisted_file_only_identifies(fields: Fields, study: Study, name: Text)
 
   if is_unlisted(fields, study, name) {
     team = study.files[name].holders.key_at(0)
-    prove linkage.joins_within(fields, study.files, team, name, 0)
+    prove linkage.joins_within(fields, study.files, :names, team, name, 0)
   }
 }
 

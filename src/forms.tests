@@ -1,10 +1,10 @@
-import ./linkage
+import ./identity
 import ./model
 import ./samples
 import ./worlds { WorldSketch }
 
 fn forms_of(study: Study, tables: Tables = samples.tables()) -> List<GroupForms> {
-  findings = levels.assess(tables, study, linkage.trace_links(tables.fields, study.files, :names))
+  findings = levels.assess(tables, study, identity.find_reach(tables.fields, study.files))
   required(tables, study, findings, levels.study_level(findings))
 }
 

@@ -1,5 +1,5 @@
 // Tests each activity against the exemption categories, and gives it and its study a level.
-import ./linkage { Links }
+import ./identity { Reach }
 import ./study { Activity, File, Study }
 import ./tables { Category, Exposure, Fields, Level, Tables }
 
@@ -76,7 +76,7 @@ pub spec fn is_exposure_of(
 }
 
 pub spec fn is_identifiable(fields: Fields, files: Map<Text, File>, name: Text) -> Bool {
-  any team: Text { linkage.can_join(fields, files, :names, team, name) }
+  any team: Text { identity.can_identify(fields, files, team, name) }
 }
 
 pub spec fn is_sensitive_identifiable(fields: Fields, files: Map<Text, File>, name: Text) -> Bool {
@@ -102,13 +102,13 @@ pub spec fn qualifies(
 }
 
 // Gives a finding for each activity, in the study's order.
-pub fn assess(tables: Tables, study: Study, links: Links) -> List<Finding> {
-  proved require linkage.is_exact(tables.fields, study.files, :names, links)
+pub fn assess(tables: Tables, study: Study, reach: Reach) -> List<Finding> {
+  proved require identity.is_exact(tables.fields, study.files, reach)
 
   claim result.map(finding => finding.activity) == study.activities.keys()
   claim every finding in result { is_right(tables, study, finding) }
 
-  study.activities.keys().map(name => assess_activity(tables, study, links, name))
+  study.activities.keys().map(name => assess_activity(tables, study, reach, name))
 }
 
 pub fn study_level(findings: [Finding]) -> Level {
@@ -118,13 +118,13 @@ pub fn study_level(findings: [Finding]) -> Level {
   findings.max_by(finding => finding.level.rank)?.level else :exempt
 }
 
-fn assess_activity(tables: Tables, study: Study, links: Links, name: Text) -> Finding {
-  proved require linkage.is_exact(tables.fields, study.files, :names, links)
+fn assess_activity(tables: Tables, study: Study, reach: Reach, name: Text) -> Finding {
+  proved require identity.is_exact(tables.fields, study.files, reach)
 
   claim result.activity == name and is_right(tables, study, result)
 
   activity = study.activities[name]
-  exposure = exposure_of(tables.fields, study.files, links, activity)
+  exposure = exposure_of(tables.fields, study.files, reach, activity)
   populations = study.populations_in(activity)
   var level = Level.full, tests = List<CategoryTest>()
   for category_name, category in tables.categories {
@@ -151,10 +151,10 @@ fn assess_activity(tables: Tables, study: Study, links: Links, name: Text) -> Fi
 fn exposure_of(
   fields: Fields,
   files: Map<Text, File>,
-  links: Links,
+  reach: Reach,
   activity: Activity,
 ) -> Exposure {
-  proved require linkage.is_exact(fields, files, :names, links)
+  proved require identity.is_exact(fields, files, reach)
 
   claim is_exposure_of(fields, files, activity, result)
 
@@ -168,9 +168,9 @@ fn exposure_of(
     }
 
     file = files[name]
-    is_linked = linkage.is_linked(links, name, file)
-    prove is_linked == is_identifiable(fields, files, name)
-    if not is_linked { continue }
+    is_exposed = reach.exposes(fields, name, file)
+    prove is_exposed == is_identifiable(fields, files, name)
+    if not is_exposed { continue }
     if file.is_sensitive(fields) { return :sensitive_identifiable }
     exposure = :identifiable
   }

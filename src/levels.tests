@@ -3,7 +3,7 @@ import ./samples
 import ./worlds { WorldSketch }
 
 fn findings_of(study: Study, tables: Tables = samples.tables()) -> List<Finding> {
-  assess(tables, study, linkage.trace_links(tables.fields, study.files, :names))
+  assess(tables, study, identity.find_reach(tables.fields, study.files))
 }
 
 test "one activity that fits no category puts the whole study under full review" {

@@ -297,13 +297,6 @@ fn keys(fields: Fields, file: File) -> Set<Text> {
   file.codes.union(file.fields.intersection(fields.linking))
 }
 
-// Whether any team that holds the file can join it to the goal.
-pub fn is_linked(links: Links, name: Text, file: File) -> Bool {
-  claim result == any team in file.holders { links.has(Holding { team, file: name }) }
-
-  file.holders.any(team => links.has(Holding { team, file: name }))
-}
-
 // One join on the way to the goal: by this key, to this file.
 pub data Join { key: Text, file: Text }
 

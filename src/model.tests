@@ -1,13 +1,14 @@
-// A slow, plain version of the rules, written from SPEC.md. It calls none of the library's code.
+// A slow, plain version of the rules, written from SPEC.md and the tickets. It calls none of the
+// library's code.
 import ./levels { CategoryTest, Unmet }
 import ./linkage { Join }
 import ./study { Activity, File, Study }
 import ./tables { Exposure, Fields, Level, Tables }
 import ./unlisted { UnlistedFile }
 
-// Merges the team's files into the first one for as long as any can be, and looks for a name.
-pub fn can_name(fields: Fields, files: Map<Text, File>, team: Str, name: Str) -> Bool {
-  if not files[name].holders.has(team) { return false }
+// Merges the team's files into the first one for as long as any can be, and returns its columns.
+fn merged(fields: Fields, files: Map<Text, File>, team: Str, name: Str) -> Set<Text> {
+  if not files[name].holders.has(team) { return Set() }
   var columns = files[name].fields.union(files[name].codes)
   for _ in 0..files.size {
     for _, other in files {
@@ -19,7 +20,21 @@ pub fn can_name(fields: Fields, files: Map<Text, File>, team: Str, name: Str) ->
     }
   }
 
-  columns.any(column => fields.identifying.has(column))
+  columns
+}
+
+pub fn can_name(fields: Fields, files: Map<Text, File>, team: Str, name: Str) -> Bool {
+  merged(fields, files, team, name).any(column => fields.identifying.has(column))
+}
+
+// The combinations that the team can complete, in the tables' order.
+pub fn completed(fields: Fields, files: Map<Text, File>, team: Str, name: Str) -> List<Text> {
+  columns = merged(fields, files, team, name)
+  fields.combinations.filter((_, combination) => columns.has_all(Set.of(combination))).keys()
+}
+
+pub fn can_identify(fields: Fields, files: Map<Text, File>, team: Str, name: Str) -> Bool {
+  can_name(fields, files, team, name) or not completed(fields, files, team, name).is_empty()
 }
 
 fn has_key(fields: Fields, file: File, key: Str) -> Bool {
@@ -74,7 +89,7 @@ pub fn end_of(
 
 pub fn exposure(tables: Tables, study: Study, activity: Activity) -> Exposure {
   named = activity.files.filter(file => {
-    study.files[file].holders.any(team => can_name(tables.fields, study.files, team, file))
+    study.files[file].holders.any(team => can_identify(tables.fields, study.files, team, file))
   })
 
   if named.any(file => study.files[file].fields.any(field => tables.fields.sensitive.has(field))) {

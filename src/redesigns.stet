@@ -1,8 +1,9 @@
 // Finds sets of design changes that would lower a study's level. One change is often not enough, as
 // when a file has both a name and an e-mail address, so each redesign is a whole set.
 import ./changes { Change, InActivity, InFile, WholeActivity }
+import ./identity { Reach }
 import ./levels { Finding }
-import ./linkage { Holding, Links }
+import ./linkage { Holding }
 import ./study { File, Study }
 import ./tables { Category, Fields, Level, Tables }
 
@@ -13,8 +14,8 @@ const most_per_level = 5
 // `study` is the study after the changes, and `level` is what it would need.
 pub data Redesign { level: Level, changes: List<Change>, study: Study }
 
-// What a redesign tries first. Each falls back on removing the identifying fields, which always
-// leaves the data de-identified.
+// What a redesign tries first. Each falls back on removing the identifying fields and then those of
+// the combinations, which always leaves the data de-identified.
 type Approach =
   | separate_files
   | cut_links
@@ -66,8 +67,8 @@ pub fn suggest(tables: Tables, study: Study) -> List<Redesign> {
   claim every redesign in result { is_right(tables, study, redesign) }
   claim every level: Level { result.count(redesign => redesign.level == level) <= 5 }
 
-  links = linkage.trace_links(tables.fields, study.files, :names)
-  findings = levels.assess(tables, study, links)
+  reach = identity.find_reach(tables.fields, study.files)
+  findings = levels.assess(tables, study, reach)
   current = levels.study_level(findings)
 
   var found = List<Redesign>()
@@ -77,7 +78,7 @@ pub fn suggest(tables: Tables, study: Study) -> List<Redesign> {
     if target.rank >= current.rank { continue }
     for approach in Approach.all {
       proposed = activity_changes(tables, study, findings, target, approach) else continue
-      candidates = proposed + data_changes(tables.fields, study, links, approach)
+      candidates = proposed + data_changes(tables.fields, study, reach, approach)
       needed = only_needed(tables, study, candidates, target)
       if found.any(earlier => Set.of(earlier.changes) == Set.of(needed)) { continue }
 
@@ -88,7 +89,7 @@ pub fn suggest(tables: Tables, study: Study) -> List<Redesign> {
       // Changes that were chosen for one level can reach a lower one, and take up its places.
       if found.count(earlier => earlier.level == level) == most_per_level { continue }
       redesign = Redesign { level, changes: needed, study: revised }
-      proof fair_changes_keep_the_rules(tables, study, links, target, redesign)
+      proof fair_changes_keep_the_rules(tables, study, reach, target, redesign)
       found.push(redesign)
     }
   }
@@ -97,9 +98,7 @@ pub fn suggest(tables: Tables, study: Study) -> List<Redesign> {
 }
 
 pub fn level_of(tables: Tables, study: Study) -> Level {
-  levels.study_level(
-    levels.assess(tables, study, linkage.trace_links(tables.fields, study.files, :names))
-  )
+  levels.study_level(levels.assess(tables, study, identity.find_reach(tables.fields, study.files)))
 }
 
 // Fits each activity that's above the target to a category, apart from its data, or else drops it.
@@ -186,20 +185,20 @@ fn fit(study: Study, finding: Finding, category: Category) -> Fit? {
 }
 
 // Lists more than enough changes to de-identify all the data, with the most wanted first.
-fn data_changes(fields: Fields, study: Study, links: Links, approach: Approach) -> List<Change> {
+fn data_changes(fields: Fields, study: Study, reach: Reach, approach: Approach) -> List<Change> {
   claim every change in result {
-    is_fair_to_answers(fields, study, links, change) and change is not :drop_activity(_)
+    is_fair_to_answers(fields, study, reach, change) and change is not :drop_activity(_)
   }
 
   // One change to a file with names often protects all the files that are joined to it.
   linked = study.files.keys()
-    .filter(name => linkage.is_linked(links, name, study.files[name]))
+    .filter(name => reach.exposes(fields, name, study.files[name]))
     .sorted_by(name => not study.files[name].has_names(fields))
 
   preferred = linked.flat_map(name => {
     file = study.files[name]
     match approach {
-      :separate_files => separations(fields, name, file, links)
+      :separate_files => separations(fields, name, file, reach)
       :cut_links => file.codes.map(code => Change.remove_code(InFile { file: name, name: code }))
         + field_removals(name, file, fields.linking)
       :remove_sensitive_fields => field_removals(name, file, fields.sensitive)
@@ -207,19 +206,22 @@ fn data_changes(fields: Fields, study: Study, links: Links, approach: Approach) 
     }
   })
 
-  preferred + linked.flat_map(name => field_removals(name, study.files[name], fields.identifying))
+  combined = fields.combined()
+  preferred
+    + linked.flat_map(name => field_removals(name, study.files[name], fields.identifying))
+    + linked.flat_map(name => field_removals(name, study.files[name], combined))
 }
 
 // Takes the file from the teams that can identify it. Only a key can go to a custodian, since
 // answers are no use unless one of the study's own teams keeps them.
-fn separations(fields: Fields, name: Text, file: File, links: Links) -> List<Change> {
+fn separations(fields: Fields, name: Text, file: File, reach: Reach) -> List<Change> {
   claim every change in result {
     change is :remove_holder(team)
       and team.file == name
-      and may_take(fields, name, file, links, team.name)
+      and may_take(fields, name, file, reach, team.name)
   }
 
-  teams = file.holders.filter(team => links.has(Holding { team, file: name }))
+  teams = file.holders.filter(team => reach.identifies(fields, Holding { team, file: name }))
   if file.has_answers(fields) and teams.size == file.holders.size { return [] }
   teams.map(team => Change.remove_holder(InFile { file: name, name: team }))
 }

@@ -46,6 +46,32 @@ test "names in the same file as the answers can't be fixed by moving it" {
     == ["diary entries -phone", "diary entries -mental_health", "mood diary -pupils"]
 }
 
+test "removing one of its fields breaks up a combination" {
+  expect ways_to(:exempt, samples.one_file_survey()) == ["answers -sex", "answers -drug_use"]
+}
+
+test "separating files or cutting a link breaks up a combination that's spread over them" {
+  expect ways_to(:exempt, samples.spread_survey())
+    == ["visits -lab", "answers -pid", "answers -sex", "answers -drug_use"]
+}
+
+test "a team that has both names and a combination has to lose both" {
+  expect ways_to(:exempt, samples.survey_with_roster()) == [
+    "roster -lab, answers -sex",
+    "roster -pid, answers -sex",
+    "roster -name, answers -sex",
+    "answers -drug_use",
+  ]
+}
+
+test "a combination of nothing but answers can be broken up too" {
+  var tables = samples.tables(), study = samples.marks_study()
+  tables.fields.combinations["age and mark"] = ["age_band", "test_score"]
+  study.files["marks"].fields.add("age_band")
+  expect suggest(tables, study).map(redesign => redesign.changes.map(change => short(change)))
+    == [["marks -test_score"]]
+}
+
 test "an activity that no category covers is dropped, unless it's the only one" {
   var study = samples.study()
   study.activities["mood diary"].kind = "drug_trial"

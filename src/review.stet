@@ -1,6 +1,7 @@
 // The library's entry point: reviews a study by an institution's tables.
 import json { Json }
 import ./forms { GroupForms }
+import ./identity
 import ./levels { Finding }
 import ./linkage { Holding, Join, Links }
 import ./redesigns { Redesign }
@@ -193,10 +194,10 @@ pub fn review(tables: Tables, study: Study) -> Review {
   tables.check()
   study.check(tables)
 
-  links = linkage.trace_links(tables.fields, study.files, :names)
-  findings = levels.assess(tables, study, links)
+  reach = identity.find_reach(tables.fields, study.files)
+  findings = levels.assess(tables, study, reach)
   level = levels.study_level(findings)
-  connected = connections(tables.fields, study, links)
+  connected = connections(tables.fields, study, reach.to_names)
   unlisted_names = unlisted.files_of_names(tables.fields, study)
   proof sensitive_files_are_noticed(tables, study, findings)
   proof only_allowed_people_escape(tables, study, findings)
@@ -205,7 +206,7 @@ pub fn review(tables: Tables, study: Study) -> Review {
     title: study.title,
     level,
     connections: connected,
-    level_if_listed: unlisted.level_if_listed(tables, study, links, findings, unlisted_names),
+    level_if_listed: unlisted.level_if_listed(tables, study, reach, findings, unlisted_names),
     unlisted_names,
     activities: findings,
     consent: forms.required(tables, study, findings, level),

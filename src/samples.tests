@@ -1,6 +1,6 @@
-// The example files and a smaller study, for the tests of every module.
+// The example files and some smaller studies, for the tests of every module.
 import json
-import ./study { Study }
+import ./study { Activity, File, Group, Study }
 import ./tables { Tables }
 
 pub const tables_json: Str = embed "../examples/tables.json"
@@ -29,4 +29,50 @@ pub fn marks_study() -> Study {
       }
     }
     """)
+}
+
+fn set_of(words: Str) -> Set<Text> { Set.of(words.words().map(word => Text(word))) }
+
+// A survey of adults that lists only "answers". Each file is given by its name, fields and codes,
+// and the lab alone holds it.
+pub fn drug_survey(files: [(Str, Str, Str)]) -> Study {
+  survey = Activity {
+    kind: "survey",
+    groups: set_of("students"),
+    features: Set(),
+    files: set_of("answers"),
+  }
+
+  Study {
+    title: "Drug survey",
+    teams: set_of("lab courier"),
+    codes: set_of("pid"),
+    groups: Map.of_pairs([("students", Group { populations: set_of("adults") })]),
+    files: Map.of(
+      files,
+      ((name, fields, codes)) => (
+        Text(name),
+        File { fields: set_of(fields), codes: set_of(codes), holders: set_of("lab") },
+      ),
+    ),
+    activities: Map.of_pairs([("survey", survey)]),
+  }
+}
+
+pub fn one_file_survey() -> Study {
+  drug_survey([("answers", "drug_use sex postcode birth_date", "")])
+}
+
+// Each field of "birth and place" is in a different file.
+pub fn spread_survey() -> Study {
+  drug_survey([
+    ("answers", "drug_use sex", "pid"),
+    ("visits", "device_id birth_date", "pid"),
+    ("parcels", "device_id postcode", ""),
+  ])
+}
+
+// The lab has both the names and a whole combination.
+pub fn survey_with_roster() -> Study {
+  drug_survey([("answers", "drug_use sex postcode birth_date", "pid"), ("roster", "name", "pid")])
 }

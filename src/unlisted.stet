@@ -1,7 +1,8 @@
 // Finds the files of names that no activity lists. They're ordinary, as keys and contact lists are,
 // but leaving one out of an activity can decide a study's level.
+import ./identity { Reach }
 import ./levels { Finding }
-import ./linkage { Links }
+import ./linkage
 import ./study { Activity, File, Study }
 import ./tables { Fields, Level, Tables }
 
@@ -110,11 +111,11 @@ pub fn files_of_names(fields: Fields, study: Study) -> List<UnlistedFile> {
 pub fn level_if_listed(
   tables: Tables,
   study: Study,
-  links: Links,
+  reach: Reach,
   findings: [Finding],
   files: [UnlistedFile],
 ) -> Level {
-  proved require linkage.is_exact(tables.fields, study.files, :names, links)
+  proved require identity.is_exact(tables.fields, study.files, reach)
   proved require is_assessed(tables, study, findings)
   proved require study.is_all_reviewed(tables.fields) and are_right(tables.fields, study, files)
 
@@ -130,7 +131,7 @@ pub fn level_if_listed(
   var listed = study
   for _, edit activity in listed.activities { activity.files.add(files[0].file) }
 
-  listed_findings = levels.assess(tables, listed, links)
+  listed_findings = levels.assess(tables, listed, reach)
   proof gives_level_if_listed(tables, study, listed, listed_findings)
   levels.study_level(listed_findings)
 }

@@ -122,17 +122,35 @@ pub data TriggerSketch {
   levels: (Level, Level),
 }
 
+// Each number picks one of the fields that a generated file can have.
+pub data CombinationSketch { first: u8, second: u8, third: u8? }
+
+pub fn combination(sketch: CombinationSketch) -> List<Text> {
+  var left = Indirect.all.map(field => "{field}") + Field.all.map(field => "{field}")
+  var picked = List<Text>()
+  for pick in [some(sketch.first), some(sketch.second), sketch.third] {
+    if pick is some(number) { picked.push(left.remove(number % left.size)) }
+  }
+
+  picked
+}
+
 pub data TablesSketch {
   reclassed: List<FieldSketch>,
+  combinations: List<CombinationSketch>,
   categories: List<CategorySketch>,
   forms: List<(TriggerSketch, List<TriggerSketch>)>,
 }
 
-// Returns the example tables with some fields in other classes, and with these categories and forms
-// in place of theirs.
+// Returns the example tables with some fields in other classes, with these combinations too, and
+// with these categories and forms in place of theirs.
 pub fn tables(sketch: TablesSketch) -> Tables {
   var tables = Tables { ..samples.tables(), categories: Map(), forms: Map() }
   tables.fields = fields(sketch.reclassed)
+  for at, drawn in sketch.combinations.first_items(3) {
+    tables.fields.combinations["combination {at}"] = combination(drawn)
+  }
+
   for at, drawn in sketch.categories.first_items(4) {
     tables.categories["c{at}"] = category(drawn, tables)
   }
@@ -189,11 +207,17 @@ fn condition(names: [Text]) -> SomeNames? { SomeNames.of(Set.of(names.first_item
 
 pub data WorldSketch { study: StudySketch, tables: TablesSketch }
 
-// Returns tables and a study that they accept. A test that calls this runs twice for each sketch:
-// by the example tables, and by drawn ones.
+// Returns tables and a study that they accept. A test that calls this runs four times for each
+// sketch: by the example tables and by drawn ones, and with and without its identifying fields,
+// since a combination seldom matters beside those.
 pub fn world(sketch: WorldSketch) -> (Tables, Study) {
   chosen = each(samples.tables(), tables(sketch.tables))
-  (chosen, study(sketch.study, chosen))
+  var drawn = study(sketch.study, chosen)
+  if each(false, true) {
+    for _, edit file in drawn.files { file.fields.remove_all(chosen.fields.identifying) }
+  }
+
+  (chosen, drawn)
 }
 
 // Most drawn studies need full review or are identifiable already, so an unlisted file of names
@@ -210,6 +234,7 @@ pub fn world_with_lists(sketch: WorldSketch) -> (Tables, Study) {
     for name in activity.files {
       edit file = records.files[name]
       file.fields.remove_all(chosen.fields.identifying.union(chosen.fields.linking))
+      file.fields.remove_all(chosen.fields.combined())
       file.codes.clear()
     }
   }

@@ -6,24 +6,25 @@ spec fn is_fair_to_activities(tables: Tables, study: Study, target: Level, chang
   if change is :drop_activity(whole) { not could_keep(tables, study, whole.activity, target) }
 }
 
-spec fn is_fair_to_answers(fields: Fields, study: Study, links: Links, change: Change) -> Bool {
+spec fn is_fair_to_answers(fields: Fields, study: Study, reach: Reach, change: Change) -> Bool {
   if change is :remove_holder(team) and study.files.get(team.file) is some(file) {
-    may_take(fields, team.file, file, links, team.name)
+    may_take(fields, team.file, file, reach, team.name)
   }
 }
 
 // Answers are only taken from teams that can identify them, and only if another holder can't.
-spec fn may_take(fields: Fields, name: Text, file: File, links: Links, team: Text) -> Bool {
+spec fn may_take(fields: Fields, name: Text, file: File, reach: Reach, team: Text) -> Bool {
   if file.has_answers(fields) {
-    links.has(Holding { team, file: name })
-      and any other in file.holders { not links.has(Holding { team: other, file: name }) }
+    reach.identifies(fields, Holding { team, file: name }) and any other in file.holders {
+      not reach.identifies(fields, Holding { team: other, file: name })
+    }
   }
 }
 
 proof fn fair_changes_keep_the_rules(
   tables: Tables,
   study: Study,
-  links: Links,
+  reach: Reach,
   target: Level,
   redesign: Redesign,
 ) {
@@ -31,7 +32,7 @@ proof fn fair_changes_keep_the_rules(
   require any name: Text { could_keep(tables, study, name, target) }
   require every change in redesign.changes {
     is_fair_to_activities(tables, study, target, change)
-      and is_fair_to_answers(tables.fields, study, links, change)
+      and is_fair_to_answers(tables.fields, study, reach, change)
   }
 
   require every name: Text {

@@ -4,6 +4,7 @@ pub module
 
 import ./src/changes
 import ./src/forms
+import ./src/identity
 import ./src/levels
 import ./src/linkage
 import ./src/names
@@ -34,6 +35,8 @@ pub type Activity = studies.Activity
 pub type Review = reviews.Review
 pub type Connection = reviews.Connection
 pub type Join = linkage.Join
+pub type Combination = identity.Combination
+pub type Source = identity.Source
 pub type UnlistedFile = unlisted.UnlistedFile
 pub type Finding = levels.Finding
 pub type CategoryTest = levels.CategoryTest

@@ -1,5 +1,5 @@
 // Works out which teams can identify which files: by names, or by every field of one combination.
-import ./linkage { Holding, Links }
+import ./linkage { Holding, Join, Links }
 import ./study { File }
 import ./tables { Fields }
 
@@ -91,4 +91,64 @@ fn Reach.completes(self, combination: [Text], holding: Holding) -> Bool {
 // Whether any team that holds the file can identify it.
 pub fn Reach.exposes(self, fields: Fields, name: Text, file: File) -> Bool {
   file.holders.any(team => @identifies(fields, Holding { team, file: name }))
+}
+
+// Where a team gets one field of a combination. There are no joins if the file is the one that it
+// starts from.
+pub data Source { field: Text, file: Text, joins: List<Join> }
+
+// How a team completes a combination. There's a source for each field, in the combination's order.
+pub data Combination { name: Text, sources: List<Source> }
+
+// The rule for a combination that's shown: it has a real source for each of its fields, and the
+// team can't complete one that comes earlier in the tables.
+pub spec fn is_right_combination(
+  fields: Fields,
+  files: Map<Text, File>,
+  start: Holding,
+  shown: Combination,
+) -> Bool {
+  opaque
+
+  at = fields.combinations.position(shown.name) else return false
+  shown.sources.map(source => source.field) == fields.combinations.value_at(at)
+    and (every source in shown.sources { is_real_source(fields, files, start, source) })
+    and every earlier in 0..at {
+      not can_complete(fields, files, fields.combinations.value_at(earlier), start.team, start.file)
+    }
+}
+
+// The team can make the joins, they end at the file that's given, and that file has the field.
+pub spec fn is_real_source(
+  fields: Fields,
+  files: Map<Text, File>,
+  start: Holding,
+  source: Source,
+) -> Bool {
+  linkage.is_route(fields, files, :field(source.field), start, source.joins)
+    and source.file == linkage.file_after(start.file, source.joins, source.joins.size)
+}
+
+// Returns the first combination that a team can complete from a file that it holds.
+pub fn Reach.first_combination(self, fields: Fields, start: Holding) -> Combination? {
+  claim every files: Map<Text, File> {
+    if is_exact(fields, files, self) and linkage.holds(files, start.team, start.file) {
+      if result is some(shown) { is_right_combination(fields, files, start, shown) }
+    }
+  }
+
+  claim (@to_names.has(start) or result is not none) == @identifies(fields, start)
+
+  for name, combination in fields.combinations {
+    if @completes(combination, start) {
+      return Combination { name, sources: combination.map(field => @source(field, start)) }
+    }
+  }
+
+  none
+}
+
+fn Reach.source(self, field: Text, start: Holding) -> Source {
+  joins = linkage.route(@to_fields[field], start) else panic("the team can reach each field")
+  Source { field, file: joins.last()?.file else start.file, joins }
 }

@@ -2,6 +2,7 @@
 import printf
 import ./changes { Change }
 import ./levels { Finding, Unmet }
+import ./linkage { Join }
 import ./redesigns { Redesign }
 import ./review { Connection, Review }
 import ./study { Study }
@@ -54,10 +55,21 @@ fn connection_lines(connection: Connection) -> List<Text> {
     lines.push("    sensitive fields: {connection.sensitive_fields.join(", ")}")
   }
 
-  for join in connection.joins { lines.push("    joined by {join.key} to \"{join.file}\"") }
-  lines.push("    identified by: {connection.identifying_fields.join(", ")}")
+  if connection.combination is some(combination) {
+    lines.push("    identified by the combination: {combination.name}")
+    for source in combination.sources {
+      lines.push("      {source.field} in \"{source.file}\"")
+      for join in source.joins { lines.push("        {join_text(join)}") }
+    }
+  } else {
+    for join in connection.joins { lines.push("    {join_text(join)}") }
+    lines.push("    identified by: {connection.identifying_fields.join(", ")}")
+  }
+
   lines
 }
+
+fn join_text(join: Join) -> Text { "joined by {join.key} to \"{join.file}\"" }
 
 fn unlisted_lines(entry: UnlistedFile) -> List<Text> {
   [

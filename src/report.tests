@@ -3,8 +3,8 @@
 import json
 import ./changes { InActivity, InFile, WholeActivity }
 import ./forms { GroupForms }
+import ./identity { Combination, Source }
 import ./levels { CategoryTest }
-import ./linkage { Join }
 import ./model
 import ./samples
 import ./study { Activity, File }
@@ -48,17 +48,34 @@ fn names_in(list: Str) -> List<Text> { list.split_text(", ").map(name => Text(na
 fn read_connection(entry: Entry) -> Connection? {
   some([team, file]) = read_as(entry.line, `# can identify "#"`) else return none
   var found = Connection { team, file, sensitive_fields: [], joins: [], identifying_fields: [] }
-  for detail in entry.details {
+  for at, detail in entry.details {
     if detail.strip_prefix("sensitive fields: ") is some(list) {
       found.sensitive_fields.extend(names_in(list))
     } else if read_as(detail, `joined by # to "#"`) is some([key, nearer]) {
       found.joins.push(Join { key, file: nearer })
+    } else if detail.strip_prefix("identified by the combination: ") is some(name) {
+      found.combination = Combination { name, sources: try read_sources(entry.details[at + 1..]) }
+      break
     } else {
       found.identifying_fields.extend(names_in(try detail.strip_prefix("identified by: ")))
     }
   }
 
   found
+}
+
+fn read_sources(lines: [Text]) -> List<Source>? {
+  var sources = List<Source>()
+  for line in lines {
+    if read_as(line, `    joined by # to "#"`) is some([key, file]) {
+      sources[sources.size - 1].joins.push(Join { key, file })
+    } else {
+      some([field, file]) = read_as(line, `  # in "#"`) else return none
+      sources.push(Source { field, file, joins: [] })
+    }
+  }
+
+  sources
 }
 
 fn read_unlisted(entry: Entry) -> UnlistedFile? {
@@ -207,6 +224,62 @@ test "a control character in any name is shown as U+FFFD" {
   study = json.decode_strict<Study>(samples.study_json.replace(name, odd))
   plain = text(review.review(samples.tables(), samples.study()))
   expect text(review.review(tables, study)) == plain.replace(name, "{name}\u{FFFD}x")
+}
+
+test "a control character in a combination is shown as U+FFFD" {
+  name = each("birth and place", "postcode", "parcels", "device_id")
+  study_json = json.encode(samples.spread_survey())
+  tables = json.decode_strict<Tables>(samples.tables_json.replace(name, name + `\nx`))
+  study = json.decode_strict<Study>(study_json.replace(name, name + `\nx`))
+  plain = text(review.review(samples.tables(), samples.spread_survey()))
+  expect text(review.review(tables, study)) == plain.replace(name, "{name}\u{FFFD}x")
+}
+
+// Expects a study that needs limited review, with just this between that and the activities.
+fn expect_limited_with(study: Study, lines: Str) {
+  expect text(review.review(samples.tables(), study)).cut_text("\n\nActivities\n").0
+    == "Study: Drug survey\nRecommended review: limited\n\n{lines}"
+}
+
+test "a combination in one file is shown field by field" {
+  expect_limited_with(samples.one_file_survey(), """
+    Who can connect data to names
+      lab can identify "answers"
+        sensitive fields: drug_use
+        identified by the combination: birth and place
+          birth_date in "answers"
+          postcode in "answers"
+          sex in "answers"
+    """)
+}
+
+test "a combination that's spread over files is shown with the route to each" {
+  expect_limited_with(samples.spread_survey(), """
+    Who can connect data to names
+      lab can identify "answers"
+        sensitive fields: drug_use
+        identified by the combination: birth and place
+          birth_date in "visits"
+            joined by pid to "visits"
+          postcode in "parcels"
+            joined by pid to "visits"
+            joined by device_id to "parcels"
+          sex in "answers"
+    """)
+}
+
+test "names are shown in place of a combination, even a nearer one" {
+  expect_limited_with(samples.survey_with_roster(), """
+    Who can connect data to names
+      lab can identify "answers"
+        sensitive fields: drug_use
+        joined by pid to "roster"
+        identified by: name
+
+    Names that no activity lists
+      "roster", held by lab
+        identified by: name
+    """)
 }
 
 test "a researcher isn't told that nothing would help, when leaving out prisoners would" {

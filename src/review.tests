@@ -33,6 +33,23 @@ test "a field that is both sensitive and identifying needs no join" {
   }
 }
 
+test "the first combination is given, with each field from the first of the nearest files" {
+  found = review(samples.tables(), samples.survey_with_enrolment())
+  expect found.level == :limited and found.connections.size == 1
+  expect found.connections[0].combination is some(shown)
+    and shown.name == "birth and place"
+    and shown.sources.map(source => "{source.field} in {source.file}")
+      == ["birth_date in consents", "postcode in enrolment", "sex in answers"]
+}
+
+test "an earlier combination is given even if a later one is nearer" {
+  var study = samples.spread_survey()
+  study.files["answers"].fields.extend(["school", "birth_date"])
+  expect review(samples.tables(), study).connections[0].combination?.name == "birth and place"
+  study.files["parcels"].fields.swap_remove("postcode")
+  expect review(samples.tables(), study).connections[0].combination?.name == "school year"
+}
+
 test "a review checks both the tables and the study" {
   tables = samples.tables()
   study = samples.study()
@@ -48,7 +65,7 @@ test "every connection is listed with its fields, and its team can really make i
   for name, _ in study.files {
     is_used = study.activities.any((_, activity) => activity.files.has(name))
     for team in study.teams {
-      is_expected = is_used and model.can_name(tables.fields, study.files, team, name)
+      is_expected = is_used and model.can_identify(tables.fields, study.files, team, name)
       expect listed.count(found => found.team == team and found.file == name)
         == if is_expected { 1 } else { 0 }
     }
@@ -66,11 +83,33 @@ test "every connection is listed with its fields, and its team can really make i
       at = join.file
     }
 
-    expect not connection.identifying_fields.is_empty()
+    is_named = model.can_name(tables.fields, study.files, connection.team, connection.file)
+    expect (connection.combination is none) == is_named
+    expect connection.identifying_fields.is_empty() == not is_named
     expect connection.identifying_fields
       == study.files[at].fields.keys().filter(field => tables.fields.identifying.has(field))
     expect connection.sensitive_fields == study.files[connection.file].fields.keys()
       .filter(field => tables.fields.sensitive.has(field))
+  }
+}
+
+test "each combination that's shown is the first, and has the nearest real source for each field" (
+  sketch: WorldSketch,
+) {
+  (tables, study) = worlds.world(sketch)
+  fields = tables.fields
+  for connection in review(tables, study).connections {
+    shown = connection.combination else continue
+    (team, start) = (connection.team, connection.file)
+    expect connection.joins.is_empty()
+    expect model.completed(fields, study.files, team, start).first() == shown.name
+    expect shown.sources.map(source => source.field) == fields.combinations[shown.name]
+    for source in shown.sources {
+      expect study.files[source.file].fields.has(source.field)
+      expect model.end_of(fields, study.files, team, start, source.joins) == source.file
+      expect model.nearest(fields, study.files, team, start, source.field)
+        == (source.file, source.joins.size)
+    }
   }
 }
 

@@ -76,3 +76,12 @@ pub fn spread_survey() -> Study {
 pub fn survey_with_roster() -> Study {
   drug_survey([("answers", "drug_use sex postcode birth_date", "pid"), ("roster", "name", "pid")])
 }
+
+// Both combinations are whole in "enrolment", and "consents" has a birth date too.
+pub fn survey_with_enrolment() -> Study {
+  drug_survey([
+    ("answers", "drug_use sex", "pid"),
+    ("consents", "birth_date", "pid"),
+    ("enrolment", "school postcode birth_date sex", "pid"),
+  ])
+}

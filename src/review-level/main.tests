@@ -52,6 +52,29 @@ fn expect_unlisted(study: Study, files_json: Str, level: Str) {
   expect output.get("level_if_listed")?.json() == "\"{level}\""
 }
 
+test "--json has a combination only in the connections that need one" with scenarios {
+  with_tool(() => {
+    expect_connection(samples.spread_survey(), [
+      `{"team":"lab","file":"answers","sensitive_fields":["drug_use"],"joins":[],`,
+      `"identifying_fields":[],"combination":{"name":"birth and place","sources":[`,
+      `{"field":"birth_date","file":"visits","joins":[{"key":"pid","file":"visits"}]},`,
+      `{"field":"postcode","file":"parcels","joins":[{"key":"pid","file":"visits"},`,
+      `{"key":"device_id","file":"parcels"}]},{"field":"sex","file":"answers","joins":[]}]}}`,
+    ])
+
+    expect_connection(samples.survey_with_roster(), [
+      `{"team":"lab","file":"answers","sensitive_fields":["drug_use"],`,
+      `"joins":[{"key":"pid","file":"roster"}],"identifying_fields":["name"]}`,
+    ])
+  })
+}
+
+fn expect_connection(study: Study, json_pieces: [Str]) {
+  write_file("study", json.encode(study))
+  output = json.decode<json.Tree>(run_command("tables study --json").stdout)
+  expect output.get("connections")?.json() == "[{json_pieces.join("")}]"
+}
+
 test "says so when nobody can reach a name, and when a group needs no form" with scenarios {
   with_tool(() => {
     write_file("study", samples.study_json.replace(`"name", "email"`, ""))

@@ -144,10 +144,20 @@ pub fn study_level(tables: Tables, study: Study) -> Level {
   if levels.has(:full) { :full } else if levels.has(:limited) { :limited } else { :exempt }
 }
 
+// The file's identifying fields, and those of each combination that it has whole.
+pub fn identifying_fields_of(fields: Fields, file: File) -> List<Text> {
+  var identifying = copy fields.identifying
+  for _, combination in fields.combinations {
+    if file.fields.has_all(Set.of(combination)) { identifying.extend(combination) }
+  }
+
+  file.fields.keys().filter(field => identifying.has(field))
+}
+
 pub fn unlisted_names(fields: Fields, study: Study) -> List<UnlistedFile> {
   var found = List<UnlistedFile>()
   for name, file in study.files {
-    identifying_fields = file.fields.keys().filter(field => fields.identifying.has(field))
+    identifying_fields = identifying_fields_of(fields, file)
     if identifying_fields.is_empty() { continue }
     if study.activities.any((_, activity) => activity.files.has(name)) { continue }
     found.push(UnlistedFile { file: name, holders: file.holders.keys(), identifying_fields })

@@ -190,10 +190,15 @@ fn data_changes(fields: Fields, study: Study, reach: Reach, approach: Approach) 
     is_fair_to_answers(fields, study, reach, change) and change is not :drop_activity(_)
   }
 
-  // One change to a file with names often protects all the files that are joined to it.
+  // One change to a file with names often protects all the files that are joined to it. Next best
+  // is a file with part of a combination.
+  combined = fields.combined()
   linked = study.files.keys()
     .filter(name => reach.exposes(fields, name, study.files[name]))
-    .sorted_by(name => not study.files[name].has_names(fields))
+    .sorted_by(name => {
+      file = study.files[name]
+      (not file.identifies_alone(fields), not file.fields.has_any(combined))
+    })
 
   preferred = linked.flat_map(name => {
     file = study.files[name]
@@ -206,7 +211,6 @@ fn data_changes(fields: Fields, study: Study, reach: Reach, approach: Approach) 
     }
   })
 
-  combined = fields.combined()
   preferred
     + linked.flat_map(name => field_removals(name, study.files[name], fields.identifying))
     + linked.flat_map(name => field_removals(name, study.files[name], combined))

@@ -58,10 +58,24 @@ test "separating files or cutting a link breaks up a combination that's spread o
 test "a team that has both names and a combination has to lose both" {
   expect ways_to(:exempt, samples.survey_with_roster()) == [
     "roster -lab, answers -sex",
-    "roster -pid, answers -sex",
+    "answers -pid, answers -sex",
     "roster -name, answers -sex",
     "answers -drug_use",
   ]
+}
+
+test "a link is cut at a file with a combination or part of one, and not at each file of answers" {
+  var study = samples.drug_survey([
+    ("answers", "drug_use", "pid"),
+    ("more answers", "income", "pid"),
+    ("consents", "birth_date", "pid"),
+    ("enrolment", "postcode sex", "pid"),
+  ])
+
+  study.activities["survey"].files.add("more answers")
+  expect ways_to(:exempt, study)[1] == "consents -pid"
+  study.files["enrolment"].fields.add("birth_date")
+  expect ways_to(:exempt, study)[1] == "enrolment -pid"
 }
 
 test "a combination of nothing but answers can be broken up too" {

@@ -389,3 +389,14 @@ test "unlisted files, their holders and their identifying fields keep the study'
       If an activity listed one of these, the study could need full review.
     """)
 }
+
+test "a list with a whole combination is a file of names, identified by just that combination" {
+  var study = samples.marks_study()
+  study.files["pupil list"].fields = Set.of(["postcode", "school", "birth_date"])
+  expect_exempt_with(study, """
+    Names that no activity lists
+      "pupil list", held by lab
+        identified by: school, birth_date
+      If an activity listed one of these, the study could need full review.
+    """)
+}

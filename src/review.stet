@@ -86,8 +86,8 @@ pub spec fn is_right_connection(
     }
 }
 
-// Every holder of a file that has names is shown with that file: in a connection if an activity
-// lists it, and otherwise among the unlisted files.
+// Every holder of a file that has names or a whole combination is shown with that file: in a
+// connection if an activity lists it, and otherwise among the unlisted files.
 pub spec fn shows_all_names(
   fields: Fields,
   study: Study,
@@ -97,7 +97,7 @@ pub spec fn shows_all_names(
   opaque
 
   every name: Text, team: Text {
-    if linkage.has_goal(fields, study.files, :names, name)
+    if unlisted.is_file_of_names(fields, study.files, name)
         and linkage.holds(study.files, team, name) {
       if study.uses_file(name) {
         any connection in listed { connection.file == name and connection.team == team }

@@ -49,9 +49,19 @@ pub StudyError is Shown {
 
 internal fn File.has_names(self, fields: Fields) -> Bool { @fields.has_any(fields.identifying) }
 
+// Whether it has names or a whole combination, so that anyone who holds it can identify it.
+internal fn File.identifies_alone(self, fields: Fields) -> Bool {
+  @has_names(fields) or fields.combinations.any((_, combination) => @has_whole(combination))
+}
+
+internal fn File.has_whole(self, combination: [Text]) -> Bool {
+  combination.all(field => @fields.has(field))
+}
+
 internal fn File.is_sensitive(self, fields: Fields) -> Bool { @fields.has_any(fields.sensitive) }
 
-// A file with no answers only has names and codes, as a key or a contact list does.
+// A file with no answers only has names, indirect fields and codes, as a key or a contact list
+// does.
 internal fn File.has_answers(self, fields: Fields) -> Bool {
   claim result == any field in @fields { fields.sensitive.has(field) or fields.ordinary.has(field) }
 

@@ -8,11 +8,21 @@ import ./tables { Fields, Level, Tables }
 
 part proofs/unlisted
 
-// A file that has an identifying field, and that no activity lists.
+// A file that has an identifying field or a whole combination, and that no activity lists.
 pub data UnlistedFile { file: Text, holders: List<Text>, identifying_fields: List<Text> }
 
+pub spec fn is_file_of_names(fields: Fields, files: Map<Text, File>, name: Text) -> Bool {
+  linkage.has_goal(fields, files, :names, name)
+    or (files.get(name) is some(file)
+      and any _, combination in fields.combinations { is_whole_in(file, combination) })
+}
+
+pub spec fn is_whole_in(file: File, combination: [Text]) -> Bool {
+  every field in combination { file.fields.has(field) }
+}
+
 pub spec fn is_unlisted(fields: Fields, study: Study, name: Text) -> Bool {
-  linkage.has_goal(fields, study.files, :names, name) and not study.uses_file(name)
+  is_file_of_names(fields, study.files, name) and not study.uses_file(name)
 }
 
 // The rule: each unlisted file of names has one entry, and no other file has any.
@@ -23,12 +33,16 @@ pub spec fn are_right(fields: Fields, study: Study, entries: [UnlistedFile]) -> 
   }
 }
 
-// An entry has all of its file's holders and identifying fields, and no others.
+// An entry has all of its file's holders and identifying fields, and no others. The fields of a
+// combination count if the file has the whole of it.
 pub spec fn is_right(fields: Fields, files: Map<Text, File>, entry: UnlistedFile) -> Bool {
   file = files.get(entry.file) else return false
   entry.holders == file.holders.keys() and every field: Text {
     entry.identifying_fields.has(field)
-      == (file.fields.has(field) and fields.identifying.has(field))
+      == (file.fields.has(field)
+        and (fields.identifying.has(field) or any _, combination in fields.combinations {
+          combination.has(field) and is_whole_in(file, combination)
+        }))
   }
 }
 
@@ -95,15 +109,22 @@ pub fn files_of_names(fields: Fields, study: Study) -> List<UnlistedFile> {
         == if is_unlisted(fields, study, other) and not _rest.has(other) { 1 } else { 0 }
     }
 
-    if used_files.has(name) or not file.has_names(fields) { continue }
+    if used_files.has(name) or not file.identifies_alone(fields) { continue }
     found.push(UnlistedFile {
       file: name,
       holders: file.holders.keys(),
-      identifying_fields: file.fields.intersection(fields.identifying).keys(),
+      identifying_fields: file.fields.keys().filter(field => helps_identify(fields, file, field)),
     })
   }
 
   found
+}
+
+fn helps_identify(fields: Fields, file: File, field: Text) -> Bool {
+  fields.identifying.has(field)
+    or fields.combinations.any(
+      (_, combination) => combination.has(field) and file.has_whole(combination)
+    )
 }
 
 // The level that the study would have if every activity listed all of these files. `findings` are
@@ -126,8 +147,8 @@ pub fn level_if_listed(
     return levels.study_level(findings)
   }
 
-  // A file with answers has to be in an activity, so each of these has names and nothing sensitive.
-  // Listing one then does as much as listing them all, without the work for every pair.
+  // A file with answers has to be in an activity, so each of these is identifiable and not
+  // sensitive. Listing one then does as much as listing them all, without the work for every pair.
   var listed = study
   for _, edit activity in listed.activities { activity.files.add(files[0].file) }
 

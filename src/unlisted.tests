@@ -21,6 +21,27 @@ test "a list of names is shown until an activity lists it" {
   expect listed.level == :full and listed.unlisted_names.is_empty()
 }
 
+test "a file with two whole combinations has each of their fields once, in its own order" {
+  expect review.review(samples.tables(), samples.survey_with_enrolment()).unlisted_names == [
+    UnlistedFile {
+      file: "enrolment",
+      holders: ["lab"],
+      identifying_fields: ["school", "postcode", "birth_date", "sex"],
+    },
+  ]
+}
+
+test "a combination that's only whole across several unlisted files isn't shown" {
+  study = samples.drug_survey([
+    ("answers", "drug_use", ""),
+    ("consents", "birth_date", "pid"),
+    ("enrolment", "school", "pid"),
+  ])
+
+  found = review.review(samples.tables(), study)
+  expect found.unlisted_names.is_empty() and found.level_if_listed == :exempt
+}
+
 test "every file of names shows: in a connection if it's listed, or else once as unlisted" (
   sketch: WorldSketch,
 ) {
@@ -28,7 +49,7 @@ test "every file of names shows: in a connection if it's listed, or else once as
   found = review.review(tables, study)
   expect found.unlisted_names == model.unlisted_names(tables.fields, study)
   for name, file in study.files {
-    if not file.fields.any(field => tables.fields.identifying.has(field)) { continue }
+    if model.identifying_fields_of(tables.fields, file).is_empty() { continue }
     is_listed = study.activities.any((_, activity) => activity.files.has(name))
     expect found.connections.any(connection => connection.file == name) == is_listed
     expect found.unlisted_names.count(entry => entry.file == name) == if is_listed { 0 } else { 1 }

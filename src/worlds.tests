@@ -222,7 +222,7 @@ pub fn world(sketch: WorldSketch) -> (Tables, Study) {
 
 // Most drawn studies need full review or are identifiable already, so an unlisted file of names
 // can't matter to them. This also tries each one as a review of records that nobody can identify,
-// beside a list of names.
+// beside a list of names or of a combination.
 pub fn world_with_lists(sketch: WorldSketch) -> (Tables, Study) {
   (chosen, drawn) = world(sketch)
   if each(true, false) { return (chosen, drawn) }
@@ -241,7 +241,7 @@ pub fn world_with_lists(sketch: WorldSketch) -> (Tables, Study) {
 
   for _, edit group in records.groups { group.populations = Set.of([group.populations.keys()[0]]) }
   records.files["list"] = File {
-    fields: Set.of(["phone"]),
+    fields: each(Set.of([Text("phone")]), Set.of([Text("school"), Text("birth_date")])),
     codes: Set(),
     holders: some_names(["clinic"]),
   }

@@ -41,7 +41,7 @@ proof fn all_names_are_shown(
   claim shows_all_names(fields, study, listed, entries)
 
   prove every name: Text, team: Text {
-    if linkage.has_goal(fields, study.files, :names, name)
+    if unlisted.is_file_of_names(fields, study.files, name)
         and linkage.holds(study.files, team, name) {
       if study.uses_file(name) {
         times_listed(listed, team, name) == 1
@@ -50,7 +50,7 @@ proof fn all_names_are_shown(
       }
     }
   } by {
-    prove if linkage.has_goal(fields, study.files, :names, name)
+    prove if unlisted.is_file_of_names(fields, study.files, name)
         and linkage.holds(study.files, team, name) {
       linkage.joins_within(fields, study.files, :names, team, name, 0)
     }

@@ -62,11 +62,13 @@ fn fields_to_trace(fields: Fields, files: Map<Text, File>) -> Set<Text> {
     }
   }
 
-  var wanted = Set<Text>()
+  var missing = fields.combined(), wanted = Set<Text>()
+  for _, file in files {
+    for field in file.fields { missing.swap_remove(field) }
+  }
+
   for _, combination in fields.combinations {
-    if combination.all(field => files.any((_, file) => file.fields.has(field))) {
-      wanted.extend(combination)
-    }
+    if not combination.any(field => missing.has(field)) { wanted.extend(combination) }
   }
 
   wanted

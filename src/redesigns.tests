@@ -198,6 +198,7 @@ type Need =
   | remove_holder
   | remove_code
   | remove_field
+  | break_combination
 
 // Reviews a study that needs this many changes of one kind, and returns the size of its longest
 // redesign. test/growth.sh counts the work that it takes.
@@ -229,6 +230,10 @@ fn most_changes(need: Need, count: Int) -> Int {
       :remove_field => {
         tables.fields.identifying.add(name)
         study.files["roster"].fields.add(name)
+      }
+      :break_combination => study.files[name] = File {
+        ..study.files["roster"],
+        fields: Set.of(["school", "birth_date"]),
       }
     }
   }

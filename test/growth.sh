@@ -4,7 +4,8 @@
 set -eu
 cd "$(dirname "$0")/.."
 
-for need in drop_activity exclude_group remove_feature remove_holder remove_code remove_field; do
+for need in drop_activity exclude_group remove_feature remove_holder remove_code remove_field \
+  break_combination; do
   stet eval src/redesigns.tests --cost "most_changes(:$need, each(200, 400))" | awk -v need="$need" '
     /cost for 200:/ { small = $4 }
     /cost for 400:/ { large = $4 }

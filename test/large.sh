@@ -58,3 +58,27 @@ timeout 10 "$PROGRAM" "$examples/tables.json" study.json > report
 grep -qx 'Recommended review: exempt' report
 grep -qx '  If an activity listed one of these, the study could need full review.' report
 [ "$(grep -c '^  "list [0-9]*", held by lab$' report)" = "$count" ]
+
+# Each of these files completes a combination through the same two others. A search from each in
+# turn would visit 400 million files.
+cat > study.json <<END
+{
+  "title": "Many marks",
+  "teams": ["lab"],
+  "codes": ["pid"],
+  "groups": {"pupils": {"populations": ["children"]}},
+  "files": {
+    $(for_each '"marks #": {"fields": ["test_score", "sex"], "codes": ["pid"], "holders": ["lab"]}'),
+    "visits": {"fields": ["device_id", "birth_date"], "codes": ["pid"], "holders": ["lab"]},
+    "parcels": {"fields": ["device_id", "postcode"], "codes": [], "holders": ["lab"]}
+  },
+  "activities": {
+    $(for_each '"a#": {"kind": "classroom_test", "groups": ["pupils"], "features": [], "files": ["marks #"]}')
+  }
+}
+END
+
+timeout 10 "$PROGRAM" "$examples/tables.json" study.json > report
+grep -qx 'Recommended review: exempt' report
+[ "$(grep -cx '    identified by the combination: birth and place' report)" = "$count" ]
+[ "$(grep -cx '        joined by device_id to "parcels"' report)" = "$count" ]

@@ -3,6 +3,8 @@ import ./linkage { Holding, Join, Links }
 import ./study { File }
 import ./tables { Fields }
 
+part proofs/identity
+
 // The rule: a team can identify a file if it can join it to names, or complete a combination.
 pub spec fn can_identify(fields: Fields, files: Map<Text, File>, team: Text, name: Text) -> Bool {
   linkage.can_join(fields, files, :names, team, name) or any _, combination in fields.combinations {
@@ -64,10 +66,28 @@ fn fields_to_trace(fields: Fields, files: Map<Text, File>) -> Set<Text> {
 
   var missing = fields.combined(), wanted = Set<Text>()
   for _, file in files {
-    for field in file.fields { missing.swap_remove(field) }
+    invariant every name, done in files {
+      _rest.has(name) or every field in missing { not done.fields.has(field) }
+    }
+
+    spec before = missing
+    for field in file.fields {
+      invariant every other in missing {
+        before.has(other) and (_rest.has(other) or not file.fields.has(other))
+      }
+
+      missing.swap_remove(field)
+    }
   }
 
+  prove every field in missing { not is_collected(files, field) }
   for _, combination in fields.combinations {
+    invariant every name, done in fields.combinations {
+      if not _rest.has(name) and (every field in done { not missing.has(field) }) {
+        every field in done { wanted.has(field) }
+      }
+    }
+
     if not combination.any(field => missing.has(field)) { wanted.extend(combination) }
   }
 
@@ -87,6 +107,16 @@ pub fn Reach.identifies(self, fields: Fields, holding: Holding) -> Bool {
 }
 
 fn Reach.completes(self, combination: [Text], holding: Holding) -> Bool {
+  claim every fields: Fields, files: Map<Text, File> {
+    if is_exact(fields, files, self)
+        and linkage.holds(files, holding.team, holding.file)
+        and (any _, listed in fields.combinations { listed == combination }) {
+      result == can_complete(fields, files, combination, holding.team, holding.file)
+    }
+  } by {
+    untraced_field_is_out_of_reach(fields, files, holding)
+  }
+
   combination.all(field => @to_fields.get(field) is some(links) and links.has(holding))
 }
 

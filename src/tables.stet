@@ -204,7 +204,9 @@ fn Fields.check_combination(self, name: Str, combination: [Text]) {
 
   if combination.size < 2 { fail TablesError.short_combination(name) }
   var seen = Set<Text>()
-  for field in combination {
+  for at, field in combination {
+    invariant every other: Text { seen.has(other) == combination[..at].has(other) }
+
     if not seen.add(field) { fail TablesError.repeated_field(name, field) }
   }
 

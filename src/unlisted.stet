@@ -2,7 +2,7 @@
 // but leaving one out of an activity can decide a study's level.
 import ./identity { Reach }
 import ./levels { Finding }
-import ./linkage
+import ./linkage { Goal }
 import ./study { Activity, File, Study }
 import ./tables { Fields, Level, Tables }
 
@@ -19,6 +19,14 @@ pub spec fn is_file_of_names(fields: Fields, files: Map<Text, File>, name: Text)
 
 pub spec fn is_whole_in(file: File, combination: [Text]) -> Bool {
   every field in combination { file.fields.has(field) }
+}
+
+pub spec fn is_identifying_in(fields: Fields, file: File, field: Text) -> Bool {
+  opaque
+
+  fields.identifying.has(field) or any _, combination in fields.combinations {
+    combination.has(field) and is_whole_in(file, combination)
+  }
 }
 
 pub spec fn is_unlisted(fields: Fields, study: Study, name: Text) -> Bool {
@@ -39,10 +47,7 @@ pub spec fn is_right(fields: Fields, files: Map<Text, File>, entry: UnlistedFile
   file = files.get(entry.file) else return false
   entry.holders == file.holders.keys() and every field: Text {
     entry.identifying_fields.has(field)
-      == (file.fields.has(field)
-        and (fields.identifying.has(field) or any _, combination in fields.combinations {
-          combination.has(field) and is_whole_in(file, combination)
-        }))
+      == (file.fields.has(field) and is_identifying_in(fields, file, field))
   }
 }
 
@@ -121,6 +126,8 @@ pub fn files_of_names(fields: Fields, study: Study) -> List<UnlistedFile> {
 }
 
 fn helps_identify(fields: Fields, file: File, field: Text) -> Bool {
+  claim result == is_identifying_in(fields, file, field)
+
   fields.identifying.has(field)
     or fields.combinations.any(
       (_, combination) => combination.has(field) and file.has_whole(combination)

@@ -28,7 +28,7 @@ proof fn only_allowed_people_escape(tables: Tables, study: Study, findings: [Fin
   }
 }
 
-// A team that holds a file of names can identify it with no joins.
+// A listed file of names has a connection for each holder, since each can identify it.
 proof fn all_names_are_shown(
   fields: Fields,
   study: Study,
@@ -50,9 +50,6 @@ proof fn all_names_are_shown(
       }
     }
   } by {
-    prove if unlisted.is_file_of_names(fields, study.files, name)
-        and linkage.holds(study.files, team, name) {
-      linkage.joins_within(fields, study.files, :names, team, name, 0)
-    }
+    unlisted.holder_can_identify(fields, study.files, team, name)
   }
 }

@@ -34,6 +34,23 @@ spec fn each_lists_one(fields: Fields, study: Study, other: Study) -> Bool {
   }
 }
 
+// A team that holds a file of names can identify it with no joins.
+pub proof fn holder_can_identify(fields: Fields, files: Map<Text, File>, team: Text, name: Text) {
+  claim if is_file_of_names(fields, files, name) and linkage.holds(files, team, name) {
+    identity.can_identify(fields, files, team, name)
+  }
+
+  prove every goal: Goal {
+    if linkage.has_goal(fields, files, goal, name) and linkage.holds(files, team, name) {
+      linkage.can_join(fields, files, goal, team, name)
+    }
+  } by {
+    prove if linkage.has_goal(fields, files, goal, name) and linkage.holds(files, team, name) {
+      linkage.joins_within(fields, files, goal, team, name, 0)
+    }
+  }
+}
+
 proof fn unlisted_file_only_identifies(fields: Fields, study: Study, name: Text) {
   require study.is_all_reviewed(fields)
 
@@ -44,7 +61,7 @@ proof fn unlisted_file_only_identifies(fields: Fields, study: Study, name: Text)
 
   if is_unlisted(fields, study, name) {
     team = study.files[name].holders.key_at(0)
-    prove linkage.joins_within(fields, study.files, :names, team, name, 0)
+    holder_can_identify(fields, study.files, team, name)
   }
 }
 

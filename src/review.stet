@@ -235,6 +235,43 @@ pub fn keeps_to_level_if_listed(tables: Tables, study: Study, other: Study) -> P
   )
 }
 
+// Whether `more` is the tables with more combinations, in any order, and with any indirect fields.
+pub spec fn adds_combinations(tables: Tables, more: Tables) -> Bool {
+  (before, after) = (tables.fields, more.fields)
+  identical(more, Tables { ..tables, fields: after })
+    and identical(after, Fields {
+      ..before,
+      indirect: after.indirect,
+      combinations: after.combinations,
+    })
+    and every name, combination in before.combinations {
+      after.combinations.get(name) == combination
+    }
+}
+
+// An institution that adds a combination never lets a study or an activity off more lightly.
+pub fn combinations_never_lower(tables: Tables, more: Tables, study: Study) -> ProofOnly<Bool> {
+  claim if succeeds { result }
+
+  before = review(tables, study)
+  after = review(more, study)
+  proof combinations_only_raise(tables, more, study, before.activities, after.activities)
+  proof_only(
+    if adds_combinations(tables, more) {
+      before.level.rank <= after.level.rank and are_no_higher(before.activities, after.activities)
+    }
+  )
+}
+
+// Each activity of `lows` is in `highs` too, at the same level or a higher one.
+pub spec fn are_no_higher(lows: [Finding], highs: [Finding]) -> Bool {
+  every low in lows {
+    any high in highs {
+      high.activity == low.activity and low.level.rank <= high.level.rank
+    }
+  }
+}
+
 fn connections(fields: Fields, study: Study, reach: Reach) -> List<Connection> {
   proved require identity.is_exact(fields, study.files, reach)
 

@@ -53,3 +53,42 @@ proof fn all_names_are_shown(
     unlisted.holder_can_identify(fields, study.files, team, name)
   }
 }
+
+// More combinations only make more files identifiable, so an activity qualifies for no more.
+proof fn combinations_only_raise(
+  tables: Tables,
+  more: Tables,
+  study: Study,
+  lows: [Finding],
+  highs: [Finding],
+) {
+  require unlisted.is_assessed(tables, study, lows) and unlisted.is_assessed(more, study, highs)
+
+  claim if adds_combinations(tables, more) { are_no_higher(lows, highs) }
+
+  if adds_combinations(tables, more) {
+    prove every name: Text {
+      if levels.is_identifiable(tables.fields, study.files, name) {
+        levels.is_identifiable(more.fields, study.files, name)
+      }
+    } by {
+      prove every team: Text {
+        if identity.can_identify(tables.fields, study.files, team, name) {
+          identity.can_identify(more.fields, study.files, team, name)
+        }
+      } by {
+        identity.combinations_only_identify(tables.fields, more.fields, study.files, team, name)
+      }
+    }
+
+    prove every low in lows {
+      any high in highs { low.activity == high.activity }
+    }
+
+    prove every low in lows {
+      every high in highs {
+        if low.activity == high.activity { low.level.rank <= high.level.rank }
+      }
+    }
+  }
+}

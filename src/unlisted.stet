@@ -2,7 +2,7 @@
 // but leaving one out of an activity can decide a study's level.
 import ./identity { Reach }
 import ./levels { Finding }
-import ./linkage { Goal }
+import ./linkage
 import ./study { Activity, File, Study }
 import ./tables { Fields, Level, Tables }
 

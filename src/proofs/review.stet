@@ -80,15 +80,5 @@ proof fn combinations_only_raise(
         identity.combinations_only_identify(tables.fields, more.fields, study.files, team, name)
       }
     }
-
-    prove every low in lows {
-      any high in highs { low.activity == high.activity }
-    }
-
-    prove every low in lows {
-      every high in highs {
-        if low.activity == high.activity { low.level.rank <= high.level.rank }
-      }
-    }
   }
 }

@@ -39,16 +39,6 @@ pub proof fn holder_can_identify(fields: Fields, files: Map<Text, File>, team: T
   claim if is_file_of_names(fields, files, name) and linkage.holds(files, team, name) {
     identity.can_identify(fields, files, team, name)
   }
-
-  prove every goal: Goal {
-    if linkage.has_goal(fields, files, goal, name) and linkage.holds(files, team, name) {
-      linkage.can_join(fields, files, goal, team, name)
-    }
-  } by {
-    prove if linkage.has_goal(fields, files, goal, name) and linkage.holds(files, team, name) {
-      linkage.joins_within(fields, files, goal, team, name, 0)
-    }
-  }
 }
 
 proof fn unlisted_file_only_identifies(fields: Fields, study: Study, name: Text) {

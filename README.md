@@ -44,17 +44,40 @@ pub fn needs_full_review(tables_json: Str, study_json: Str) -> Bool {
 | `activities` | Each activity's `kind`, `groups`, `features`, and the `files` that have its data |
 
 A team can join two files that it holds if they share a code or a linking field. A file is
-identifiable if one team can get from it to an identifying field by any number of joins. An
-activity's *exposure* is `deidentified` if none of its files is identifiable, `sensitive_identifiable`
-if one that is has a sensitive field, and otherwise `identifiable`.
+identifiable if one team can get from it, by any number of joins, to an identifying field or to every
+field of one combination. An activity's *exposure* is `deidentified` if none of its files is
+identifiable, `sensitive_identifiable` if one that is has a sensitive field, and otherwise
+`identifiable`.
+
+A review has a *connection* for each team that can identify one of an activity's files. If the team
+can reach an identifying field, it gives the joins that lead there. Otherwise it gives the first
+combination in the tables that the team can complete, with the nearest file that has each field:
+
+      lab can identify "answers"
+        sensitive fields: drug_use
+        identified by the combination: birth and place
+          birth_date in "visits"
+            joined by pid to "visits"
+          postcode in "parcels"
+            joined by pid to "visits"
+            joined by device_id to "parcels"
+          sex in "answers"
+
+In the JSON and the library's review, such a connection has empty `joins` and `identifying_fields`,
+and a `combination` with its `name` and `sources`. Each source has its `field`, `file` and `joins`.
+Other connections have no `combination`.
 
 A key or a contact list needn't be in an activity. It then counts toward the level only where
-answers can be joined to it, but the review still shows it. Each file that has an identifying field
-and that no activity lists is under "Names that no activity lists" in the report, and in
-`unlisted_names` in the JSON and the library's review, with its `file`, `holders` and
-`identifying_fields`. `level_if_listed` is the level that the study would have if every activity
-listed all of those files, or its own level if there are none. The report gives it only if it's
-higher than the recommended one.
+answers can be joined to it, but the review still shows it. A *file of names* has an identifying
+field, or a whole combination by itself. Each one that no activity lists is under "Names that no
+activity lists" in the report, and in `unlisted_names` in the JSON and the library's review, with its
+`file`, `holders` and `identifying_fields`. Those include the fields of each combination that it has
+whole. `level_if_listed` is the level that the study would have if every activity listed all of those
+files, or its own level if there are none. The report gives it only if it's higher than the
+recommended one.
+
+A combination that's only whole across several unlisted files isn't shown in that section, and
+doesn't count for the level if listed. It still counts wherever an activity's file can be joined to it.
 
 ## Writing the tables
 
@@ -63,6 +86,8 @@ higher than the recommended one.
 | Part | What it has |
 |-|-|
 | `fields` | The `identifying`, `linking`, `sensitive` and `ordinary` fields. One can be in several lists, and an answer that also identifies, such as a video, should be |
+| `fields.combinations` | Optional. Named lists of fields that identify a person together, as in `"school year": ["school", "birth_date"]`. Each has two or more declared fields, of any class, with none repeated |
+| `fields.indirect` | Optional. The fields that matter only in combination, each of which has to be in one. Unless it's in another class too, such a field doesn't join files and isn't an answer, so a file of them needn't be in an activity, and may go to a custodian |
 | `activity_kinds`, `populations`, `features` | The other words that a study may use |
 | `categories` | Each category's `level`, its `max_exposure`, and the `activity_kinds`, `populations` and `features` that it allows |
 | `forms` | Each form's triggers. One may have `populations`, `activity_kinds`, `features`, `min_exposure`, `min_level` and `max_level` |
@@ -82,14 +107,20 @@ a refusal.
 
 - A description is refused if a name in it or in the tables is undeclared, blank or declared in two
   spellings, if a code has a field's name, if it has no activity, or if a group or a file of answers
-  is in none. No other is refused. Which spellings count as the same is only tested.
+  is in none. So it is if a combination has fewer than two fields or repeats one, or if an indirect
+  field is in no combination. No other is refused. Which spellings count as the same is only tested.
 - A study's level is the highest of its activities' levels, and no activity is left out.
-- An activity's data counts as identifiable exactly when one team can join one of its files to names.
-  Sensitive answers that a team can join to names always count against some activity.
-- Each team that can join an activity's file to names is listed once with that file, and no other is.
-  It can make the joins that are listed, and they end at a file with names. The listed fields are
-  all the sensitive ones of the first file, and all the identifying ones of the last.
-- Every file that has names shows in the review, with each of its holders: in a connection if an
+- An activity's data counts as identifiable exactly when one team can join one of its files to names,
+  or to every field of one combination. Sensitive answers that a team can identify in either way
+  always count against some activity.
+- Adding combinations to the tables never lowers the level of a study or an activity.
+- Each team that can identify an activity's file is listed once with that file and all its sensitive
+  fields, and no other is. If the team can reach names, it can make the joins that are listed, they
+  end at a file with names, and all of that file's identifying fields are listed.
+- Otherwise the connection gives the first combination that the team can complete, with each of its
+  fields in order. The team can make the joins that are listed for each, they end at the file that's
+  given, and that file has the field.
+- Every file of names shows in the review, with each of its holders: in a connection if an
   activity lists it, and otherwise exactly once among the unlisted files of names. No other file is
   among those, and each has just its own holders and identifying fields.
 - However the activities were to list those files, the study's level wouldn't be higher than the
@@ -108,7 +139,7 @@ a refusal.
 ## What's only tested
 
 "Generated" means small studies, each tried by the example tables and by tables with generated
-classes of fields, categories and forms.
+classes of fields, combinations, categories and forms.
 
 - Reading the files. Each required part of the examples is left out in turn, and has to be refused.
   So do an empty list that needs a name, a misspelled part and a name that's repeated.
@@ -117,6 +148,8 @@ classes of fields, categories and forms.
 - That another project can add the library, and run the example above.
 - That the report and the JSON say all that the review does. Both are read back and compared with it,
   for generated studies.
+- That each field of a combination comes from the nearest file, or on a tie the first in the study,
+  by a shortest route.
 - The order of the unlisted files of names and of their fields, that no field is repeated, and when
   the report gives the level if listed.
 - That `review` ends, and doesn't panic, on generated studies.
@@ -128,9 +161,12 @@ classes of fields, categories and forms.
 - Speed. Finding redesigns can take time that grows with the square of a study's size, whichever
   kind of change it needs. With a key file for each activity, 500 activities took 1 s, and 1,000
   took 5 s and 20 MB. It can grow with the cube if one file has very many holders, and as many codes
-  or activities: 50 holders and codes took 0.04 s, 200 took 2 s, and 400 took 22 s.
+  or activities: 50 holders and codes took 0.04 s, 200 took 2 s, and 400 took 22 s. A study that has
+  every field of a combination takes one more search for each of those fields. With "birth and place"
+  split between each key and its answers, 500 activities took 5 s, and 1,000 took 21 s.
 
-Nothing can check that a description is true. A file or a holder that isn't declared isn't seen.
+Nothing can check that a description is true. A file or a holder that isn't declared isn't seen,
+and nor is a combination that the tables leave out.
 
 Names that mix alphabets aren't refused. So "lab" with a Cyrillic "a" can be declared as another
 team, and a key that it holds isn't counted against the lab.

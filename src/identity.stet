@@ -122,6 +122,8 @@ fn Reach.completes(self, combination: [Text], holding: Holding) -> Bool {
 
 // Whether any team that holds the file can identify it.
 pub fn Reach.exposes(self, fields: Fields, name: Text, file: File) -> Bool {
+  claim result == any team in file.holders { @identifies(fields, Holding { team, file: name }) }
+
   file.holders.any(team => @identifies(fields, Holding { team, file: name }))
 }
 

@@ -1,7 +1,12 @@
 # Notes
 
 ## Open questions
-None.
+- **What if a funder asks for less review than an activity needs?** The ticket would recommend the
+  funder's level, but rule 1 and SPEC.md forbid that, and they win. The study gets the level that its
+  activities need, with the forms for that level. The report doesn't say "set by the funder", or
+  mention the funder at all, though the JSON still has `funder_level`. The design decides the level
+  there, so redesigns are still offered, down to the funder's level and no lower. The alternatives
+  are to refuse such a study, or to give the funder's lower level in the report too.
 
 ## Rules that must always hold
 1. A study's level is never lower than that of any activity within it.
@@ -10,7 +15,8 @@ None.
 3. No activity escapes full review unless it meets every condition of an exemption category.
 4. Each required form is listed exactly once per participant group, and no other form is listed.
 5. A suggested redesign really gives the level that it promises.
-6. A description with an undeclared name or a missing part is refused, and gets no level.
+6. A description with an undeclared name or a missing part is refused, and gets no level. Only
+   `funder_level` may be left out.
 7. Every file that has names, or a whole combination by itself, shows in the review: in a connection
    if an activity lists it, and otherwise exactly once among the unlisted files of names.
 8. However the activities were to list the unlisted files of names, the study's level wouldn't be
@@ -18,6 +24,9 @@ None.
 9. Each combination that a review shows is real: the team can make the listed joins, and each field
    is in the file that's given.
 10. Adding a combination to the tables never lowers the level of a study or an activity.
+11. A study never gets less review than its funder asks for.
+12. A study that gives no funder's level is reviewed by its activities alone, and neither its report
+    nor its JSON says anything of a funder.
 
 ## Other rules
 - Names are compared exactly, and have to be declared. A name with nothing to see is refused, and so
@@ -47,13 +56,17 @@ None.
   as one.
 - A category's level can't be full. A form needs a trigger, and a trigger's lists can't be empty.
 - A group's forms go by the whole study's level, even if it only takes part in an exempt activity.
-- For each lower level there are up to five redesigns, the nearest level first: separate the files,
-  cut the links, remove the names, remove the sensitive fields, or narrow the activities. Each needs
-  all of its changes, but may not be the smallest possible. Separating files and cutting links can
-  break up a combination, and removing the names can remove a combination's field, of any class.
+- The funder sets the level if it asks for at least as much as every activity needs, so it does on a
+  tie. A `funder_level` of null counts as left out.
+- For each lower level that the funder allows there are up to five redesigns, the nearest level
+  first: separate the files, cut the links, remove the names, remove the sensitive fields, or narrow
+  the activities. Each needs all of its changes, but may not be the smallest possible. Separating
+  files and cutting links can break up a combination, and removing the names can remove a
+  combination's field, of any class.
 - A redesign drops an activity only if no category at that level could take it with any one of its
-  groups, and never drops them all. It never splits a group or changes an activity's kind, and a
-  report with no redesigns says so.
+  groups, and never drops them all. It never splits a group, or changes an activity's kind or the
+  funder's level. A report with no redesigns says so, unless the study is exempt or the funder sets
+  its level.
 - A redesign may hand a key to a new custodian, who holds nothing else. It never does so with answers.
 - In the report, a control character in a name is shown as U+FFFD. A category for another kind of
   activity is reported as just that, and `--json` has its other unmet conditions.

@@ -5,7 +5,7 @@ import ./worlds { WorldSketch }
 
 fn forms_of(study: Study, tables: Tables = samples.tables()) -> List<GroupForms> {
   findings = levels.assess(tables, study, identity.find_reach(tables.fields, study.files))
-  required(tables, study, findings, levels.study_level(findings))
+  required(tables, study, findings, levels.study_level(study, findings))
 }
 
 test "a group in two activities gets each form once" {
@@ -37,7 +37,7 @@ test "a group in an exempt activity gets the forms for the whole study's level" 
 }
 
 test "forms agree with the model" (sketch: WorldSketch) {
-  (tables, study) = worlds.world(sketch)
+  (tables, study) = worlds.world_with_funder(sketch)
   listed = forms_of(study, tables)
   expect listed.map(entry => entry.group) == study.groups.keys()
   for entry in listed {

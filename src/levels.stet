@@ -111,11 +111,16 @@ pub fn assess(tables: Tables, study: Study, reach: Reach) -> List<Finding> {
   study.activities.keys().map(name => assess_activity(tables, study, reach, name))
 }
 
-pub fn study_level(findings: [Finding]) -> Level {
+// A funder can ask for more review than the activities need, but can't let one of them off.
+pub fn study_level(study: Study, findings: [Finding]) -> Level {
   claim every finding in findings { finding.level.rank <= result.rank }
-  claim result is :exempt or any finding in findings { finding.level == result }
+  claim if study.funder_level is some(asked) { asked.rank <= result.rank }
+  claim result is :exempt
+    or study.funder_level == result
+    or any finding in findings { finding.level == result }
 
-  findings.max_by(finding => finding.level.rank)?.level else :exempt
+  needed = findings.max_by(finding => finding.level.rank)?.level else :exempt
+  if study.funder_level is some(asked) and asked.rank > needed.rank { asked } else { needed }
 }
 
 fn assess_activity(tables: Tables, study: Study, reach: Reach, name: Text) -> Finding {

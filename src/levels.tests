@@ -7,10 +7,11 @@ fn findings_of(study: Study, tables: Tables = samples.tables()) -> List<Finding>
 }
 
 test "one activity that fits no category puts the whole study under full review" {
-  findings = findings_of(samples.study())
+  study = samples.study()
+  findings = findings_of(study)
   expect findings.map(finding => (finding.level, finding.exposure))
     == [(Level.full, Exposure.sensitive_identifiable), (Level.exempt, Exposure.deidentified)]
-  expect study_level(findings) == :full and study_level(findings.reversed()) == :full
+  expect study_level(study, findings) == :full and study_level(study, findings.reversed()) == :full
 }
 
 test "each condition that isn't met is named" {
@@ -49,7 +50,7 @@ test "with no categories, everything needs full review" {
 }
 
 test "verdicts and levels agree with the model" (sketch: WorldSketch) {
-  (tables, study) = worlds.world(sketch)
+  (tables, study) = worlds.world_with_funder(sketch)
   tables.check()
   study.check(tables)
   findings = findings_of(study, tables)
@@ -61,5 +62,5 @@ test "verdicts and levels agree with the model" (sketch: WorldSketch) {
     expect finding.level == model.activity_level(tables, study, activity)
   }
 
-  expect study_level(findings) == model.study_level(tables, study)
+  expect study_level(study, findings) == model.study_level(tables, study)
 }

@@ -140,7 +140,8 @@ pub fn activity_level(tables: Tables, study: Study, activity: Activity) -> Level
 }
 
 pub fn study_level(tables: Tables, study: Study) -> Level {
-  levels = study.activities.map((_, activity) => activity_level(tables, study, activity))
+  var levels = study.activities.map((_, activity) => activity_level(tables, study, activity))
+  if study.funder_level is some(asked) { levels.push(asked) }
   if levels.has(:full) { :full } else if levels.has(:limited) { :limited } else { :exempt }
 }
 
@@ -205,10 +206,12 @@ pub fn has_answers(fields: Fields, file: File) -> Bool {
   file.fields.any(field => fields.sensitive.has(field) or fields.ordinary.has(field))
 }
 
-// The lowest level that any design could have. At best, just one activity is left.
+// The lowest level that any design could have. At best, just one activity is left, and the award is
+// still the same.
 pub fn lowest_possible_level(tables: Tables, study: Study) -> Level {
   levels = study.activities.map((_, activity) => lowest_activity_level(tables, study, activity))
-  levels.min_by(level => Int(level)) else :full
+  lowest = levels.min_by(level => Int(level)) else :full
+  if study.funder_level is some(asked) and Int(asked) > Int(lowest) { asked } else { lowest }
 }
 
 // At best, an activity is left with one of its groups, no features and no data.

@@ -62,20 +62,21 @@ pub spec fn keeps_answers_with_their_teams(fields: Fields, study: Study, revised
   }
 }
 
-// Gives a few redesigns for each lower level that can be reached, the nearest level first.
+// Gives a few redesigns for each lower level that can be reached, the nearest level first. No
+// change of design alters an award, so none goes below the funder's level.
 pub fn suggest(tables: Tables, study: Study) -> List<Redesign> {
   claim every redesign in result { is_right(tables, study, redesign) }
   claim every level: Level { result.count(redesign => redesign.level == level) <= 5 }
 
   reach = identity.find_reach(tables.fields, study.files)
   findings = levels.assess(tables, study, reach)
-  current = levels.study_level(findings)
+  current = levels.study_level(study, findings)
 
   var found = List<Redesign>()
   for target in reverse Level.all {
     invariant every redesign in found { is_right(tables, study, redesign) }
 
-    if target.rank >= current.rank { continue }
+    if target.rank >= current.rank or not study.funder_allows(target) { continue }
     for approach in Approach.all {
       proposed = activity_changes(tables, study, findings, target, approach) else continue
       candidates = proposed + data_changes(tables.fields, study, reach, approach)
@@ -98,7 +99,8 @@ pub fn suggest(tables: Tables, study: Study) -> List<Redesign> {
 }
 
 pub fn level_of(tables: Tables, study: Study) -> Level {
-  levels.study_level(levels.assess(tables, study, identity.find_reach(tables.fields, study.files)))
+  reach = identity.find_reach(tables.fields, study.files)
+  levels.study_level(study, levels.assess(tables, study, reach))
 }
 
 // Fits each activity that's above the target to a category, apart from its data, or else drops it.

@@ -131,8 +131,23 @@ test "a level has at most five redesigns, even if those meant for another level 
   expect suggest(tables, study).count(redesign => redesign.level is :exempt) == 5
 }
 
+test "redesigns go down to the funder's level, and no lower" {
+  study = samples.study()
+  limited = Study { ..study, funder_level: :limited }
+  expect ways_to(:limited, limited) == ways_to(:limited, study)
+  expect ways_to(:exempt, limited).is_empty()
+  expect ways_to(:exempt, Study { ..study, funder_level: :exempt }) == ways_to(:exempt, study)
+  expect suggest(samples.tables(), Study { ..study, funder_level: :full }).is_empty()
+}
+
+test "a change that would make a study exempt promises only the funder's level" {
+  var study = Study { ..samples.study(), funder_level: :limited }
+  study.activities["mood diary"].kind = "drug_trial"
+  expect ways_to(:limited, study) == ["drop mood diary"] and ways_to(:exempt, study).is_empty()
+}
+
 test "a redesign is a valid study, has its level, and needs all its changes" (sketch: WorldSketch) {
-  (tables, study) = worlds.world(sketch)
+  (tables, study) = worlds.world_with_funder(sketch)
   for redesign in suggest(tables, study) {
     redesign.study.check(tables)
     expect model.study_level(tables, redesign.study) == redesign.level
@@ -146,7 +161,7 @@ test "a redesign is a valid study, has its level, and needs all its changes" (sk
 }
 
 test "the lowest level that any design could have is offered" (sketch: WorldSketch) {
-  (tables, study) = worlds.world(sketch)
+  (tables, study) = worlds.world_with_funder(sketch)
   lowest = suggest(tables, study).last()?.level else model.study_level(tables, study)
   expect lowest == model.lowest_possible_level(tables, study)
 }
@@ -154,7 +169,7 @@ test "the lowest level that any design could have is offered" (sketch: WorldSket
 test "redesigns are all different, and come nearest level first, at most five to a level" (
   sketch: WorldSketch,
 ) {
-  (tables, study) = worlds.world(sketch)
+  (tables, study) = worlds.world_with_funder(sketch)
   found = suggest(tables, study)
   expect found.map(redesign => -Int(redesign.level)).is_sorted()
   for redesign in found {
@@ -166,9 +181,10 @@ test "redesigns are all different, and come nearest level first, at most five to
 test "a redesign keeps what it can of each activity, and gives no answers away" (
   sketch: WorldSketch,
 ) {
-  (tables, study) = worlds.world(sketch)
+  (tables, study) = worlds.world_with_funder(sketch)
   for redesign in suggest(tables, study) {
     revised = redesign.study
+    expect revised.funder_level == study.funder_level
     for name, activity in study.activities {
       if revised.activities.get(name) is some(kept) {
         expect kept.kind == activity.kind and kept.files == activity.files

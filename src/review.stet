@@ -25,6 +25,7 @@ pub data Connection {
 pub data Review {
   title: Text,
   level: Level,
+  funder_level: Level? = none,  // As the study gave it, even if an activity needs more.
   connections: List<Connection>,
   unlisted_names: List<UnlistedFile>,
   level_if_listed: Level,  // The level if every activity listed all of those files.
@@ -113,12 +114,15 @@ pub fn review(tables: Tables, study: Study) -> Review {
   // A faulty description gets no level, and no other is refused.
   claim succeeds == (tables.is_valid() and study.is_valid(tables))
 
-  // Every activity is assessed by the rules, and the study's level is the highest of theirs.
+  // Every activity is assessed by the rules, and the study's level is the highest of theirs and the
+  // funder's.
   claim if succeeds {
     result.activities.map(finding => finding.activity) == study.activities.keys()
       and (every finding in result.activities { levels.is_right(tables, study, finding) })
       and (every finding in result.activities { finding.level.rank <= result.level.rank })
-      and any finding in result.activities { finding.level == result.level }
+      and (if study.funder_level is some(asked) { asked.rank <= result.level.rank })
+      and (study.funder_level == result.level
+        or any finding in result.activities { finding.level == result.level })
   }
 
   // It says just who can connect which answers to names, and how.
@@ -204,7 +208,7 @@ pub fn review(tables: Tables, study: Study) -> Review {
 
   reach = identity.find_reach(tables.fields, study.files)
   findings = levels.assess(tables, study, reach)
-  level = levels.study_level(findings)
+  level = levels.study_level(study, findings)
   connected = connections(tables.fields, study, reach)
   unlisted_names = unlisted.files_of_names(tables.fields, study)
   proof sensitive_files_are_noticed(tables, study, findings)
@@ -213,6 +217,7 @@ pub fn review(tables: Tables, study: Study) -> Review {
   Review {
     title: study.title,
     level,
+    funder_level: study.funder_level,
     connections: connected,
     level_if_listed: unlisted.level_if_listed(tables, study, reach, findings, unlisted_names),
     unlisted_names,

@@ -50,6 +50,39 @@ test "an earlier combination is given even if a later one is nearer" {
   expect review(samples.tables(), study).connections[0].combination?.name == "school year"
 }
 
+test "a funder can raise a study's level and its forms, but not lower them" {
+  for (fields, asked, level, forms) in [
+    ("drug_use", Level.exempt, Level.exempt, "information sheet"),
+    ("drug_use", Level.limited, Level.limited, "signed consent"),
+    ("drug_use", Level.full, Level.full, "signed consent"),
+    ("drug_use name", Level.exempt, Level.limited, "signed consent, data authorization"),
+    ("drug_use name", Level.limited, Level.limited, "signed consent, data authorization"),
+    ("drug_use name", Level.full, Level.full, "signed consent, data authorization"),
+  ] {
+    study = Study { ..samples.drug_survey([("answers", fields, "")]), funder_level: asked }
+    found = review(samples.tables(), study)
+    expect found.level == level and found.level_if_listed == level and found.funder_level == asked
+    expect found.consent[0].forms.join(", ") == forms
+  }
+}
+
+test "a funder changes no finding, and sets the level unless an activity needs more" (
+  sketch: WorldSketch,
+) {
+  (tables, study) = worlds.world(sketch)
+  asked = sketch.funder_level
+  plain = review(tables, study)
+  funded = review(tables, Study { ..study, funder_level: asked })
+  expect plain.funder_level is none and funded.funder_level == asked
+  expect funded.activities == plain.activities
+  expect funded.connections == plain.connections and funded.unlisted_names == plain.unlisted_names
+  if Int(asked) < Int(plain.level) {
+    expect funded.level == plain.level and funded.consent == plain.consent
+  } else {
+    expect funded.level == asked and funded.redesigns.is_empty()
+  }
+}
+
 test "a review checks both the tables and the study" {
   tables = samples.tables()
   study = samples.study()
@@ -192,7 +225,7 @@ test "a slip anywhere in a study is refused, and the message says where" (
 }
 
 test "a review loses nothing as JSON" (sketch: WorldSketch) {
-  (tables, study) = worlds.world(sketch)
+  (tables, study) = worlds.world_with_funder(sketch)
   found = review(tables, study)
   expect json.decode_strict<Review>(json.encode(found)) == found
 }

@@ -1,8 +1,8 @@
-// A planned study, as its researchers describe it. No part has a default, since leaving one out
-// could lower the level unnoticed.
+// A planned study, as its researchers describe it. Only the funder's level is optional, since
+// leaving out any other part could lower the level unnoticed.
 import json { Json }
 import ./names { Kind }
-import ./tables { Fields, SomeNames, Tables }
+import ./tables { Fields, Level, SomeNames, Tables }
 
 pub data Group { populations: SomeNames }
 
@@ -26,6 +26,7 @@ pub data Study {
   groups: Map<Text, Group>,
   files: Map<Text, File>,
   activities: Map<Text, Activity>,
+  funder_level: Level? = none,  // The review that the award asks for, if it names one.
 }
 
 pub Study is Json
@@ -66,6 +67,12 @@ internal fn File.has_answers(self, fields: Fields) -> Bool {
   claim result == any field in @fields { fields.sensitive.has(field) or fields.ordinary.has(field) }
 
   @is_sensitive(fields) or @fields.has_any(fields.ordinary)
+}
+
+// Whether this is at least as much review as the funder asks for, if it asks for any.
+internal fn Study.funder_allows(self, level: Level) -> Bool {
+  asked = @funder_level else return true
+  asked.rank <= level.rank
 }
 
 pub spec fn Study.uses_group(self, name: Text) -> Bool {

@@ -91,8 +91,8 @@ pub spec fn is_level_for(
   level: Level,
 ) -> Bool {
   if lists_some(tables.fields, study, other) and is_assessed(tables, other, findings) {
-    levels.study_level(findings).rank <= level.rank
-      and if lists_all(tables.fields, study, other) { levels.study_level(findings) == level }
+    levels.study_level(other, findings).rank <= level.rank
+      and if lists_all(tables.fields, study, other) { levels.study_level(other, findings) == level }
   }
 }
 
@@ -151,7 +151,7 @@ pub fn level_if_listed(
 
   if files.is_empty() {
     proof gives_level_if_listed(tables, study, study, findings)
-    return levels.study_level(findings)
+    return levels.study_level(study, findings)
   }
 
   // A file with answers has to be in an activity, so each of these is identifiable and not
@@ -161,5 +161,5 @@ pub fn level_if_listed(
 
   listed_findings = levels.assess(tables, listed, reach)
   proof gives_level_if_listed(tables, study, listed, listed_findings)
-  levels.study_level(listed_findings)
+  levels.study_level(listed, listed_findings)
 }

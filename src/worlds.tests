@@ -205,7 +205,7 @@ fn trigger(sketch: TriggerSketch) -> Trigger {
 
 fn condition(names: [Text]) -> SomeNames? { SomeNames.of(Set.of(names.first_items(2))) }
 
-pub data WorldSketch { study: StudySketch, tables: TablesSketch }
+pub data WorldSketch { study: StudySketch, tables: TablesSketch, funder_level: Level }
 
 // Returns tables and a study that they accept. A test that calls this runs four times for each
 // sketch: by the example tables and by drawn ones, and with and without its identifying fields,
@@ -218,6 +218,12 @@ pub fn world(sketch: WorldSketch) -> (Tables, Study) {
   }
 
   (chosen, drawn)
+}
+
+// As `world`, both without a funder's level and with one.
+pub fn world_with_funder(sketch: WorldSketch) -> (Tables, Study) {
+  (chosen, drawn) = world(sketch)
+  (chosen, Study { ..drawn, funder_level: each(none, some(sketch.funder_level)) })
 }
 
 // Most drawn studies need full review or are identifiable already, so an unlisted file of names

@@ -72,10 +72,10 @@ proof fn one_exposes_as_much_as_any(fields: Fields, study: Study, low: Study, hi
 }
 
 proof fn level_rises(tables: Tables, low: Study, lows: [Finding], high: Study, highs: [Finding]) {
-  require is_no_more_exposed(tables.fields, low, high)
+  require is_no_more_exposed(tables.fields, low, high) and low.funder_level == high.funder_level
   require is_assessed(tables, low, lows) and is_assessed(tables, high, highs)
 
-  claim levels.study_level(lows).rank <= levels.study_level(highs).rank
+  claim levels.study_level(low, lows).rank <= levels.study_level(high, highs).rank
 
   prove every a in lows {
     any b in highs { a.activity == b.activity }
@@ -99,7 +99,7 @@ proof fn one_does_for_all(
   require study.is_all_reviewed(tables.fields)
   require each_lists_one(tables.fields, study, listed) and is_assessed(tables, listed, findings)
 
-  claim is_level_for(tables, study, other, others, levels.study_level(findings))
+  claim is_level_for(tables, study, other, others, levels.study_level(listed, findings))
 
   if lists_some(tables.fields, study, other) and is_assessed(tables, other, others) {
     // No listing exposes more than `listed` does.
@@ -116,10 +116,10 @@ proof fn gives_level_if_listed(tables: Tables, study: Study, listed: Study, find
   require study.is_all_reviewed(tables.fields)
   require each_lists_one(tables.fields, study, listed) and is_assessed(tables, listed, findings)
 
-  claim is_level_if_listed(tables, study, levels.study_level(findings))
+  claim is_level_if_listed(tables, study, levels.study_level(listed, findings))
 
   prove every other: Study, others: List<Finding> {
-    is_level_for(tables, study, other, others, levels.study_level(findings))
+    is_level_for(tables, study, other, others, levels.study_level(listed, findings))
   } by {
     one_does_for_all(tables, study, listed, findings, other, others)
   }

@@ -52,6 +52,46 @@ fn expect_unlisted(study: Study, files_json: Str, level: Str) {
   expect output.get("level_if_listed")?.json() == "\"{level}\""
 }
 
+test "--json has the funder's level only if the study gives one" with scenarios {
+  with_tool(() => {
+    expect not run_command("tables study --json").stdout.contains("funder")
+
+    survey = samples.drug_survey([("answers", "drug_use", "")])
+    write_file("study", json.encode(survey))
+    expect not run_command("tables study --json").stdout.contains("funder")
+
+    write_file("study", with_funder_level(survey, `"limited"`))
+    output = json.decode<json.Tree>(run_command("tables study --json").stdout)
+    for name in ["level", "funder_level", "level_if_listed"] {
+      expect output.get(name)?.json() == `"limited"`
+    }
+
+    expect output.get("redesigns")?.json() == "[]"
+  })
+}
+
+fn with_funder_level(study: Study, level_json: Str) -> Text {
+  "\{\"funder_level\": {level_json}, {json.encode(study).trim_prefix("\{")}"
+}
+
+test "a funder's level that isn't a level is a mistake in the study" with scenarios {
+  with_tool(() => {
+    survey = samples.drug_survey([("answers", "drug_use", "")])
+    for word in [`"expedited"`, `"Full"`, `""`] {
+      write_file("study", with_funder_level(survey, word))
+      expect run_command("tables study")
+        == refused(1, "study: funder_level: must be exempt, limited or full")
+    }
+  })
+}
+
+test "a funder's level of null counts as left out" with scenarios {
+  with_tool(() => {
+    write_file("study", with_funder_level(samples.study(), "null"))
+    expect run_command("tables study") == CommandResult { stdout: example_report }
+  })
+}
+
 test "--json has a combination only in the connections that need one" with scenarios {
   with_tool(() => {
     expect_connection(samples.spread_survey(), [

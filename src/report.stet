@@ -9,7 +9,10 @@ import ./study { Study }
 import ./unlisted { UnlistedFile }
 
 pub fn text(review: Review) -> Text {
-  var lines: List<Text> = ["Study: {review.title}", "Recommended review: {review.level}"]
+  // A funder that asks for less than an activity needs doesn't set the level.
+  is_set_by_funder = review.funder_level == review.level
+  reason = if is_set_by_funder { " (set by the funder)" } else { "" }
+  var lines: List<Text> = ["Study: {review.title}", "Recommended review: {review.level}{reason}"]
 
   lines.append(["", "Who can connect data to names"])
   if review.connections.is_empty() { lines.push("  No one team can.") }
@@ -36,7 +39,7 @@ pub fn text(review: Review) -> Text {
     }
   }
 
-  if review.level is not :exempt {
+  if review.level is not :exempt and not is_set_by_funder {
     lines.append(["", "Design changes that would lower the level"])
     if review.redesigns.is_empty() {
       lines.push("  None would, short of splitting a group or changing an activity's kind.")

@@ -175,8 +175,12 @@ test "the report says all that the review does, and nothing else" (sketch: World
   (tables, study) = worlds.world_with_lists(sketch)
   found = review.review(tables, study)
   printed = text(found)
-  expect printed.starts_with("Study: generated\nRecommended review: {found.level}\n\n")
-  optional_sections = [not found.unlisted_names.is_empty(), found.level is not :exempt]
+  is_set_by_funder = study.funder_level is some(asked)
+    and found.activities.all(finding => Int(finding.level) <= Int(asked))
+  reason = if is_set_by_funder { " (set by the funder)" } else { "" }
+  expect printed.starts_with("Study: generated\nRecommended review: {found.level}{reason}\n\n")
+  has_options = found.level is not :exempt and not is_set_by_funder
+  optional_sections = [not found.unlisted_names.is_empty(), has_options]
   expect printed.count("\n\n") == 3 + optional_sections.count(is_there => is_there)
 
   connections = section(printed, "Who can connect data to names") else []
@@ -204,7 +208,7 @@ test "the report says all that the review does, and nothing else" (sketch: World
     == found.consent.map(entry => some(entry))
 
   options = section(printed, "Design changes that would lower the level")
-  expect (options is none) == (found.level is :exempt)
+  expect (options is not none) == has_options
   if options is some(listed) { expect_redesigns(listed, found.redesigns) }
 }
 
@@ -399,4 +403,83 @@ test "a list with a whole combination is a file of names, identified by just tha
         identified by: school, birth_date
       If an activity listed one of these, the study could need full review.
     """)
+}
+
+fn report_for(study: Study, funder_level: Level?) -> Text {
+  text(review.review(samples.tables(), Study { ..study, funder_level }))
+}
+
+test "an exempt survey whose funder asks for limited review needs signed consent" {
+  expect report_for(samples.drug_survey([("answers", "drug_use", "")]), :limited) == """
+    Study: Drug survey
+    Recommended review: limited (set by the funder)
+
+    Who can connect data to names
+      No one team can.
+
+    Activities
+      survey: exempt, with de-identified data
+        classroom research (exempt): isn't for this kind of activity
+        low-risk adult research (exempt): qualifies
+        de-identified records (exempt): isn't for this kind of activity
+        confidential adult research (limited): qualifies
+        minimal-risk procedures (limited): qualifies
+
+    Consent forms
+      students: signed consent
+
+    """
+}
+
+test "a funder that asks for just what the activities need still sets the level" {
+  survey = samples.drug_survey([("answers", "drug_use", "")])
+  plain = report_for(survey, none)
+  expect plain.lines()[1] == "Recommended review: exempt"
+  expect plain.ends_with("\nConsent forms\n  students: information sheet\n")
+  expect report_for(survey, :exempt)
+    == plain.replace("review: exempt", "review: exempt (set by the funder)")
+}
+
+test "an activity keeps its own level and its connection under a funder's full review" {
+  printed = report_for(samples.drug_survey([("answers", "drug_use name", "")]), :full)
+  expect printed.starts_with("""
+    Study: Drug survey
+    Recommended review: full (set by the funder)
+
+    Who can connect data to names
+      lab can identify "answers"
+        sensitive fields: drug_use
+        identified by: name
+
+    Activities
+      survey: limited, with sensitive and identifiable data
+
+    """)
+  expect printed.ends_with("\nConsent forms\n  students: signed consent, data authorization\n")
+}
+
+test "the report has no design changes where the funder sets the level" {
+  up_to_forms = report_for(samples.study(), none).cut_text("\nDesign changes").0
+  expect up_to_forms.ends_with("  pupils: parental permission, assent, data authorization\n")
+  expect report_for(samples.study(), :full)
+    == up_to_forms.replace("review: full", "review: full (set by the funder)")
+}
+
+test "a funder that asks for less than an activity needs isn't said to set the level" {
+  plain = report_for(samples.study(), none)
+  expect report_for(samples.study(), :exempt) == plain
+  expect report_for(samples.study(), :limited) == plain.cut_text("  Option 6, for exempt").0
+}
+
+test "the level if listed is given only if it's higher than the funder's" {
+  var study = samples.marks_study()
+  study.files["pupil list"].fields.swap_remove("student_number")
+  expect report_for(study, :limited).contains("identified by: name{could_need_full}\n")
+
+  printed = report_for(study, :full)
+  expect section(printed, "Names that no activity lists")
+    == [Entry { line: `"pupil list", held by lab`, details: ["identified by: name"] }]
+  expect printed.ends_with("\nConsent forms\n  pupils: parental permission, assent\n")
+  expect review.review(samples.tables(), Study { ..study, funder_level: :full }).level_if_listed
+    == :full
 }

@@ -230,7 +230,7 @@ pub fn world_with_funder(sketch: WorldSketch) -> (Tables, Study) {
 // can't matter to them. This also tries each one as a review of records that nobody can identify,
 // beside a list of names or of a combination.
 pub fn world_with_lists(sketch: WorldSketch) -> (Tables, Study) {
-  (chosen, drawn) = world(sketch)
+  (chosen, drawn) = world_with_funder(sketch)
   if each(true, false) { return (chosen, drawn) }
 
   var records = drawn

@@ -51,6 +51,7 @@ pub fn apply(fields: Fields, study: Study, changes: [Change]) -> Study {
   }
 
   claim gains_no_holder(study, changes, result)
+  claim result.funder_level == study.funder_level
 
   asked = Set.of(changes)
   var revised = study

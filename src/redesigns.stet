@@ -27,6 +27,8 @@ pub spec fn is_right(tables: Tables, study: Study, redesign: Redesign) -> Bool {
   identical(redesign.study, changes.apply(tables.fields, study, redesign.changes))
     and redesign.level == level_of(tables, redesign.study)
     and redesign.level.rank < level_of(tables, study).rank
+    and redesign.study.funder_level == study.funder_level
+    and (if study.funder_level is some(asked) { asked.rank <= redesign.level.rank })
     and drops_only_what_it_must(tables, study, redesign)
     and keeps_answers_with_their_teams(tables.fields, study, redesign.study)
 }

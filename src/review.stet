@@ -109,6 +109,11 @@ pub spec fn shows_all_names(
   }
 }
 
+pub spec fn honors_award(study: Study, level: Level) -> Bool {
+  (if study.funder_level == Level.full { level is :full })
+    and if study.funder_level == Level.limited { level is not :exempt }
+}
+
 // Fails if the tables or the study have a mistake in them.
 pub fn review(tables: Tables, study: Study) -> Review {
   // A faulty description gets no level, and no other is refused.
@@ -157,6 +162,14 @@ pub fn review(tables: Tables, study: Study) -> Review {
     }
   }
 
+  // The award is given as it is, and no redesign gets round it. Where it sets the level, there are
+  // none.
+  claim if succeeds {
+    result.funder_level == study.funder_level
+      and (every redesign in result.redesigns { redesign.study.funder_level == study.funder_level })
+      and if study.funder_level == result.level { result.redesigns.is_empty() }
+  }
+
   // Sensitive answers that a team can tie to names never go unnoticed, whichever file they're in.
   claim if succeeds {
     every name: Text {
@@ -180,13 +193,20 @@ pub fn review(tables: Tables, study: Study) -> Review {
     }
   }
 
-  // The claims above compare ranks, as the code does, so these two name the levels and exposures.
+  // The claims above compare ranks, as the code does, so these three name the levels and exposures.
   // A study is only exempt if every activity is, and one that needs full review is enough.
   claim if succeeds {
     every finding in result.activities {
       (if result.level is :exempt { finding.level is :exempt })
         and if finding.level is :full { result.level is :full }
     }
+  }
+
+  // No level that the office is shown could break the terms of the award.
+  claim if succeeds {
+    honors_award(study, result.level)
+      and honors_award(study, result.level_if_listed)
+      and every redesign in result.redesigns { honors_award(study, redesign.level) }
   }
 
   // No activity qualifies for a category that's meant for safer data than its own.

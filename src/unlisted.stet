@@ -148,6 +148,7 @@ pub fn level_if_listed(
   proved require study.is_all_reviewed(tables.fields) and are_right(tables.fields, study, files)
 
   claim is_level_if_listed(tables, study, result)
+  claim if study.funder_level is some(asked) { asked.rank <= result.rank }
 
   if files.is_empty() {
     proof gives_level_if_listed(tables, study, study, findings)

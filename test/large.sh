@@ -38,6 +38,15 @@ grep -qx '  pupils: parental permission, assent, data authorization' report
 [ "$(grep -c ': full, with sensitive and identifiable data' report)" = "$count" ]
 [ "$(grep -c '^  "key [0-9]*", held by lab$' report)" = "$count" ]
 
+# A funder's limited review leaves the redesigns as they are, and its full review needs none.
+sed 's/"title"/"funder_level": "limited", &/' study.json > funded.json
+timeout 50 "$PROGRAM" "$examples/tables.json" funded.json | diff report -
+
+sed 's/"title"/"funder_level": "full", &/' study.json > funded.json
+timeout 10 "$PROGRAM" "$examples/tables.json" funded.json > report
+grep -qx 'Recommended review: full (set by the funder)' report
+[ "$(tail -n 1 report)" = '  pupils: parental permission, assent, data authorization' ]
+
 # An exempt study needs no redesigns, so it can be far larger. Listing each of these files of names
 # in each activity would take 400 million entries.
 count=20000
@@ -58,6 +67,12 @@ timeout 10 "$PROGRAM" "$examples/tables.json" study.json > report
 grep -qx 'Recommended review: exempt' report
 grep -qx '  If an activity listed one of these, the study could need full review.' report
 [ "$(grep -c '^  "list [0-9]*", held by lab$' report)" = "$count" ]
+
+# Nor does one whose funder sets the level.
+sed 's/"title"/"funder_level": "limited", &/' study.json > funded.json
+timeout 10 "$PROGRAM" "$examples/tables.json" funded.json > report
+grep -qx 'Recommended review: limited (set by the funder)' report
+grep -qx '  If an activity listed one of these, the study could need full review.' report
 
 # Each of these files completes a combination through the same two others. A search from each in
 # turn would visit 400 million files.

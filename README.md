@@ -33,7 +33,8 @@ pub fn needs_full_review(tables_json: Str, study_json: Str) -> Bool {
 
 ## Describing a study
 
-[examples/study.json](examples/study.json) has every part, and none may be left out.
+[examples/study.json](examples/study.json) has every required part. Only `funder_level` may be left
+out.
 
 | Part | What it has |
 |-|-|
@@ -42,6 +43,7 @@ pub fn needs_full_review(tables_json: Str, study_json: Str) -> Bool {
 | `groups` | Each participant group's `populations` |
 | `files` | Each file's `fields`, `codes` and `holders` |
 | `activities` | Each activity's `kind`, `groups`, `features`, and the `files` that have its data |
+| `funder_level` | Optional. The level that the award asks for: `exempt`, `limited` or `full` |
 
 A team can join two files that it holds if they share a code or a linking field. A file is
 identifiable if one team can get from it, by any number of joins, to an identifying field or to every
@@ -79,6 +81,26 @@ recommended one.
 A combination that's only whole across several unlisted files isn't shown in that section, and
 doesn't count for the level if listed. It still counts wherever an activity's file can be joined to it.
 
+## Giving a funder's level
+
+If an award names the level of review, add it beside the study's other parts:
+
+    "title": "Drug survey",
+    "funder_level": "limited",
+
+The study is then recommended for that level, and each group's forms go by it. The report says so:
+
+    Recommended review: limited (set by the funder)
+
+Each activity keeps its own level, exposure and verdicts. The level if listed is never below the
+funder's. No change of design alters an award, so there are no redesigns, and the report leaves out
+that section. The JSON and the library's review have `funder_level` as the study gave it, and the
+JSON leaves it out if the study does.
+
+A funder can't lower a level. If an activity needs more review than the funder asks for, the study
+gets that activity's level and its forms, and the report doesn't say that the funder set it. Its
+redesigns go down to the funder's level, and no lower.
+
 ## Writing the tables
 
 [examples/tables.json](examples/tables.json) is made up, and isn't any institution's policy.
@@ -109,7 +131,11 @@ a refusal.
   spellings, if a code has a field's name, if it has no activity, or if a group or a file of answers
   is in none. So it is if a combination has fewer than two fields or repeats one, or if an indirect
   field is in no combination. No other is refused. Which spellings count as the same is only tested.
-- A study's level is the highest of its activities' levels, and no activity is left out.
+- A study's level is the highest of its activities' levels and its funder's, if it gives one. No
+  activity is left out.
+- The review has the funder's level as the study gave it. Neither the level if listed nor a
+  redesign's level is below it, and each revised study keeps it. Where it's the study's level, there
+  are no redesigns.
 - An activity's data counts as identifiable exactly when one team can join one of its files to names,
   or to every field of one combination. Sensitive answers that a team can identify in either way
   always count against some activity.
@@ -142,22 +168,24 @@ a refusal.
 classes of fields, combinations, categories and forms.
 
 - Reading the files. Each required part of the examples is left out in turn, and has to be refused.
-  So do an empty list that needs a name, a misspelled part and a name that's repeated.
+  So do an empty list that needs a name, a misspelled part, a name that's repeated and a funder's
+  level that isn't a level.
 - That names count as the same if they differ only in case, spacing or invisible characters.
 - The wording of a refusal, and the exit codes.
 - That another project can add the library, and run the example above.
 - That the report and the JSON say all that the review does. Both are read back and compared with it,
-  for generated studies.
+  for generated studies. That includes when the report says that the funder set the level.
+- That a study with no funder's level has nothing about a funder in its report or its JSON.
 - That each field of a combination comes from the nearest file, or on a tie the first in the study,
   by a shortest route.
 - The order of the unlisted files of names and of their fields, that no field is repeated, and when
   the report gives the level if listed.
 - That `review` ends, and doesn't panic, on generated studies.
 - The rest of the rules for redesigns, on generated studies and against a plain model: that one
-  is offered for the lowest level that's possible without splitting a group or changing an activity's
-  kind; that they differ and come nearest level first; that each needs all of its changes; that a
-  change does just what it says; that a revised study is valid and keeps its groups whole and its
-  activities' kinds; and that a custodian holds only one file.
+  is offered for the lowest level that the funder allows and that's possible without splitting a
+  group or changing an activity's kind; that they differ and come nearest level first; that each
+  needs all of its changes; that a change does just what it says; that a revised study is valid and
+  keeps its groups whole and its activities' kinds; and that a custodian holds only one file.
 - Speed. Finding redesigns can take time that grows with the square of a study's size, whichever
   kind of change it needs. With a key file for each activity, 500 activities took 1 s, and 1,000
   took 5 s and 20 MB. It can grow with the cube if one file has very many holders, and as many codes
@@ -165,8 +193,8 @@ classes of fields, combinations, categories and forms.
   every field of a combination takes one more search for each of those fields. With "birth and place"
   split between each key and its answers, 500 activities took 5 s, and 1,000 took 21 s.
 
-Nothing can check that a description is true. A file or a holder that isn't declared isn't seen,
-and nor is a combination that the tables leave out.
+Nothing can check that a description is true. A file, a holder or a funder's level that isn't
+declared isn't seen, and nor is a combination that the tables leave out.
 
 Names that mix alphabets aren't refused. So "lab" with a Cyrillic "a" can be declared as another
 team, and a key that it holds isn't counted against the lab.

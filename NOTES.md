@@ -2,8 +2,8 @@
 
 ## Open questions
 - **What if a funder asks for less review than an activity needs?** The ticket would recommend the
-  funder's level, but rule 1 and SPEC.md forbid that, and they win. The study gets the level that its
-  activities need, with the forms for that level. The report doesn't say "set by the funder", or
+  funder's level, but rule 1 and SPEC.md forbid that, and they win. The study gets the level that
+  its activities need, with the forms for that level. The report doesn't say "set by the funder", or
   mention the funder at all, though the JSON still has `funder_level`. The design decides the level
   there, so redesigns are still offered, down to the funder's level and no lower. The alternatives
   are to refuse such a study, or to give the funder's lower level in the report too.

@@ -125,42 +125,62 @@ as a gap in the tables can cause. It isn't a waiver of consent.
 
 The proofs start from tables and a study that have been read, and end at what `review` in
 src/review.stet returns, which the library passes on. They cover every call that returns a review or
-a refusal.
+a refusal. Reading the files and printing the answer are only tested.
 
-- A description is refused if a name in it or in the tables is undeclared, blank or declared in two
-  spellings, if a code has a field's name, if it has no activity, or if a group or a file of answers
-  is in none. So it is if a combination has fewer than two fields or repeats one, or if an indirect
-  field is in no combination. No other is refused. Which spellings count as the same is only tested.
+Refusals:
+
+- A description that has been read is refused for these mistakes, and for no others:
+  - a name, in the study or the tables, is undeclared, blank or declared in two spellings;
+  - a code has a field's name;
+  - the study has no activity, or a group or a file of answers is in no activity;
+  - a combination has fewer than two fields or repeats one, or an indirect field is in no combination.
+
+  Which names count as blank, or as two spellings of one name, is only tested. The title isn't
+  checked.
+
+Levels and forms:
+
 - A study's level is the highest of its activities' levels and its funder's, if it gives one. No
-  activity is left out.
-- The review has the funder's level as the study gave it. Neither the level if listed nor a
-  redesign's level is below it, and each revised study keeps it. Where it's the study's level, there
-  are no redesigns.
-- An activity's data counts as identifiable exactly when one team can join one of its files to names,
-  or to every field of one combination. Sensitive answers that a team can identify in either way
-  always count against some activity.
+  activity is left out, and the review has the funder's level as the study gave it.
+- An activity's level is the lowest among the categories that it qualifies for, or full if there are
+  none. It never qualifies for a category whose `max_exposure` is below its own exposure.
+- Each activity has a verdict on every category: either that it qualifies, or exactly which
+  conditions it misses.
+- A study always gets full review if it includes a population that no category allows.
 - Adding combinations to the tables never lowers the level of a study or an activity.
-- Each team that can identify an activity's file is listed once with that file and all its sensitive
-  fields, and no other is. If the team can reach names, it can make the joins that are listed, they
-  end at a file with names, and all of that file's identifying fields are listed.
-- Otherwise the connection gives the first combination that the team can complete, with each of its
-  fields in order. The team can make the joins that are listed for each, they end at the file that's
-  given, and that file has the field.
+- Every group is listed, with each form that the tables require for it exactly once, and no other.
+
+Who can identify what:
+
+- An activity's data counts as identifiable exactly when one team can join one of its files to names,
+  or to every field of one combination. If a team can identify a file of sensitive answers, some
+  activity's data counts as sensitive and identifiable.
+- There's exactly one connection for each team and each activity's file that the team can identify,
+  and there are no others. It lists all of that file's sensitive fields.
+- If the team can reach names, the connection gives joins that the team can make. They end at a file
+  with names, and all of that file's identifying fields are listed.
+- If the team can't reach names, the connection gives the first combination that it can complete. For
+  each field in order, it gives a file that has the field, and joins to it that the team can make.
 - Every file of names shows in the review, with each of its holders: in a connection if an
   activity lists it, and otherwise exactly once among the unlisted files of names. No other file is
   among those, and each has just its own holders and identifying fields.
-- However the activities were to list those files, the study's level wouldn't be higher than the
-  level if listed. It would be just that if every activity listed them all.
-- Each activity has a verdict on every category. It says that the activity qualifies if it does, and
-  otherwise names just the conditions that it misses.
-- An activity's level is the lowest of the categories that it qualifies for, or else full. It never
-  qualifies for one that's meant for safer data. A study of people whom no category allows always
-  gets full review.
-- Every group is listed, with each form that it needs exactly once, and no other.
-- A redesign's level is that of its revised study, worked out in the same way. That it's lower than
-  the study's own is checked on every call. A level has at most five redesigns.
-- A redesign never drops all the activities, nor one that a category at its level or below could take
-  with one of its groups. It never gives a file of answers a new holder.
+- The level if listed is the level that the study would have if every activity listed all the unlisted
+  files of names. Listing only some of them never gives a higher one. It's never below the funder's.
+
+Redesigns:
+
+- A redesign has to give the level that it promises. What's proved is that its revised study, which
+  `--json` gives, has that level. That the listed changes lead to that study is only tested, and they
+  can leave something out: the revised study also loses each file of answers that only dropped
+  activities listed, even one that's the key to names for another activity. A study that keeps that
+  key can need more review than was promised (see [REVIEWS.md](REVIEWS.md)).
+- That a redesign's level is lower than the study's is checked on every call. There are at most five
+  redesigns for each level.
+- No redesign changes the funder's level or goes below it. If the funder sets the study's level, there
+  are no redesigns.
+- A redesign never drops all the activities. It drops one only if no category at the promised level or
+  below allows both its kind and one of its groups.
+- A redesign never gives a file of answers a new holder.
 
 ## What's only tested
 
@@ -170,7 +190,8 @@ classes of fields, combinations, categories and forms.
 - Reading the files. Each required part of the examples is left out in turn, and has to be refused.
   So do an empty list that needs a name, a misspelled part, a name that's repeated and a funder's
   level that isn't a level.
-- That names count as the same if they differ only in case, spacing or invisible characters.
+- That names count as the same if they differ only in case, spacing or invisible characters. Control
+  characters, a blank Braille cell and the Turkish capitals of i and ı are known to get through.
 - The wording of a refusal, and the exit codes.
 - That another project can add the library, and run the example above.
 - That the report and the JSON say all that the review does. Both are read back and compared with it,
@@ -184,8 +205,9 @@ classes of fields, combinations, categories and forms.
 - The rest of the rules for redesigns, on generated studies and against a plain model: that one
   is offered for the lowest level that the funder allows and that's possible without splitting a
   group or changing an activity's kind; that they differ and come nearest level first; that each
-  needs all of its changes; that a change does just what it says; that a revised study is valid and
-  keeps its groups whole and its activities' kinds; and that a custodian holds only one file.
+  needs all of its changes; that a change does just what it says, except that groups and files of
+  answers go too once no activity has them; that a revised study is valid and keeps its groups whole
+  and its activities' kinds; and that a custodian holds only one file.
 - Speed. Finding redesigns can take time that grows with the square of a study's size, whichever
   kind of change it needs. With a key file for each activity, 500 activities took 1 s, and 1,000
   took 5 s and 20 MB. It can grow with the cube if one file has very many holders, and as many codes

@@ -94,6 +94,41 @@ test "an activity that no category covers is dropped, unless it's the only one" 
   expect suggest(samples.tables(), study).is_empty()
 }
 
+test "a dropped activity's file is still a key, and the options for exempt review deal with it" {
+  study = samples.trial_with_key("name age_band")
+  expect ways_to(:limited, study) == ["drop trial"]
+  expect ways_to(:exempt, study) == [
+    "drop trial, enrolment -lab",
+    "drop trial, enrolment -pid",
+    "drop trial, enrolment -name",
+    "drop trial, answers -drug_use",
+  ]
+
+  found = suggest(samples.tables(), study)
+  key = samples.trial_with_key("name")
+  expect found == suggest(samples.tables(), key)
+  expect found[0].study.files["enrolment"] == key.files["enrolment"]
+}
+
+test "a dropped activity's file still joins its two codes, though it has no fields left" {
+  study = samples.survey_and_trial(
+    [
+      ("answers", "drug_use", "pid"),
+      ("results", "test_score", "pid k2"),
+      ("diary", "sleep_hours", "pid"),
+      ("names", "name", "k2"),
+    ],
+    "results diary",
+  )
+
+  expect ways_to(:limited, study) == ["drop trial"]
+  found = suggest(samples.tables(), study)
+  expect found[0].study.files.keys() == ["answers", "results", "names"]
+  expect found[0].study.files["results"] == File { ..study.files["results"], fields: Set() }
+  expect found.size > 1
+    and found[1..].all(redesign => redesign.level is :exempt and redesign.changes.size == 2)
+}
+
 test "ordinary answers stay with the study's teams, even if moving them would do" {
   var study = samples.study()
   study.activities["mood diary"].kind = "records_review"

@@ -85,3 +85,21 @@ pub fn survey_with_enrolment() -> Study {
     ("enrolment", "school postcode birth_date sex", "pid"),
   ])
 }
+
+// The drug survey, and a drug trial of the same students that lists these of its files.
+pub fn survey_and_trial(files: [(Str, Str, Str)], listed: Str) -> Study {
+  var both = drug_survey(files)
+  both.codes.add("k2")
+  both.activities["trial"] = Activity {
+    ..both.activities["survey"],
+    kind: "drug_trial",
+    files: set_of(listed),
+  }
+
+  both
+}
+
+// The trial's only file is also the survey's key to names.
+pub fn trial_with_key(fields: Str) -> Study {
+  survey_and_trial([("answers", "drug_use", "pid"), ("enrolment", fields, "pid")], "enrolment")
+}

@@ -43,6 +43,82 @@ pub spec fn gains_no_holder(study: Study, changes: [Change], revised: Study) -> 
   }
 }
 
+// The rule for a revised study: the listed changes are made, and nothing else leaves it but the
+// answers and the groups that no activity has any more, and the files that only mattered for those
+// answers.
+pub spec fn are_made(fields: Fields, study: Study, changes: [Change], revised: Study) -> Bool {
+  opaque
+
+  revised.title == study.title
+    and revised.codes == study.codes
+    and revised.teams.has_all(study.teams)
+    and (every name, after in revised.activities {
+      study.activities.get(name) is some(before)
+        and is_changed_activity(changes, name, before, after)
+    })
+    and (every name: Text {
+      revised.groups.get(name)
+        == if revised.uses_group(name) { study.groups.get(name) } else { none }
+    })
+    and (every name: Text {
+      revised.files.has(name)
+        == (study.files.get(name) is some(before)
+          and (revised.uses_file(name) or not is_just_answers(fields, before)))
+    })
+    and every name, after in revised.files {
+      study.files.get(name) is some(before)
+        and is_changed_file(fields, study, changes, name, revised.uses_file(name), before, after)
+    }
+}
+
+pub spec fn is_changed_activity(
+  changes: [Change],
+  activity: Text,
+  before: Activity,
+  after: Activity,
+) -> Bool {
+  after.kind == before.kind and after.files == before.files and every name: Text {
+    part = InActivity { activity, name }
+    after.groups.has(name) == (before.groups.has(name) and not changes.has(:exclude_group(part)))
+      and after.features.has(name)
+        == (before.features.has(name) and not changes.has(:remove_feature(part)))
+  }
+}
+
+pub spec fn is_changed_file(
+  fields: Fields,
+  study: Study,
+  changes: [Change],
+  file: Text,
+  is_listed: Bool,
+  before: File,
+  after: File,
+) -> Bool {
+  every name: Text {
+    part = InFile { file, name }
+    after.fields.has(name)
+        == (before.fields.has(name)
+          and not changes.has(:remove_field(part))
+          and (is_listed or not is_answer(fields, name)))
+      and after.codes.has(name) == (before.codes.has(name) and not changes.has(:remove_code(part)))
+      and if study.teams.has(name) {
+        after.holders.has(name)
+          == (before.holders.has(name) and not changes.has(:remove_holder(part)))
+      }
+  }
+}
+
+pub spec fn is_answer(fields: Fields, field: Text) -> Bool {
+  fields.sensitive.has(field) or fields.ordinary.has(field)
+}
+
+// Without its answers, the file could neither identify anyone nor join one code to another.
+pub spec fn is_just_answers(fields: Fields, file: File) -> Bool {
+  not file.fields.is_empty()
+    and (every field in file.fields { is_answer(fields, field) })
+    and file.codes.size < 2
+}
+
 // Returns the study as it would be after the changes. An activity has to keep at least one group.
 // The search for redesigns calls this for every change, so it goes through each part only once.
 pub fn apply(fields: Fields, study: Study, changes: [Change]) -> Study {
@@ -50,6 +126,7 @@ pub fn apply(fields: Fields, study: Study, changes: [Change]) -> Study {
     result.activities.has(name) == (study.activities.has(name) and not drops(changes, name))
   }
 
+  claim are_made(fields, study, changes, result)
   claim gains_no_holder(study, changes, result)
   claim result.funder_level == study.funder_level
 

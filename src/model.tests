@@ -1,5 +1,6 @@
 // A slow, plain version of the rules, written from SPEC.md and the tickets. It calls none of the
 // library's code.
+import ./changes { Change }
 import ./levels { CategoryTest, Unmet }
 import ./linkage { Join }
 import ./study { Activity, File, Study }
@@ -224,4 +225,31 @@ pub fn lowest_activity_level(tables: Tables, study: Study, activity: Activity) -
   }
 
   lowest
+}
+
+// The study as it really is once a researcher has done what the changes say, and has deleted the
+// answers that no activity lists any more. Every file is still there, however little it has.
+pub fn as_carried_out(fields: Fields, study: Study, changes: [Change]) -> Study {
+  var done = study
+  for change in changes {
+    match change {
+      :drop_activity(whole) => _ = done.activities.swap_remove(whole.activity)
+      :exclude_group(part) => _ = done.activities[part.activity].groups.swap_remove(part.name)
+      :remove_feature(part) => _ = done.activities[part.activity].features.swap_remove(part.name)
+      :remove_code(part) => _ = done.files[part.file].codes.swap_remove(part.name)
+      :remove_field(part) => _ = done.files[part.file].fields.swap_remove(part.name)
+      :remove_holder(part) => {
+        edit file = done.files[part.file]
+        if file.holders.size == 1 { file.holders.add("custodian of {part.file}") }
+        file.holders.swap_remove(part.name)
+      }
+    }
+  }
+
+  for name, edit file in done.files {
+    if done.activities.any((_, activity) => activity.files.has(name)) { continue }
+    file.fields.remove_all(fields.sensitive.union(fields.ordinary))
+  }
+
+  done
 }

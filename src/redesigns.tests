@@ -195,6 +195,16 @@ test "a redesign is a valid study, has its level, and needs all its changes" (sk
   }
 }
 
+test "a researcher who makes just the listed changes gets the promised level" (
+  sketch: WorldSketch,
+) {
+  (tables, study) = worlds.world_with_trial(sketch)
+  for redesign in suggest(tables, study) {
+    done = model.as_carried_out(tables.fields, study, redesign.changes)
+    expect model.study_level(tables, done) == redesign.level
+  }
+}
+
 test "the lowest level that any design could have is offered" (sketch: WorldSketch) {
   (tables, study) = worlds.world_with_funder(sketch)
   lowest = suggest(tables, study).last()?.level else model.study_level(tables, study)

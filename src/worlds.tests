@@ -226,6 +226,24 @@ pub fn world_with_funder(sketch: WorldSketch) -> (Tables, Study) {
   (chosen, Study { ..drawn, funder_level: each(none, some(sketch.funder_level)) })
 }
 
+// As `world_with_funder`, and also with a drug trial, which most redesigns have to drop. It lists
+// the files that no other activity does, and each of them gains an answer.
+pub fn world_with_trial(sketch: WorldSketch) -> (Tables, Study) {
+  (chosen, drawn) = world_with_funder(sketch)
+  if each(true, false) { return (chosen, drawn) }
+
+  var with_trial = drawn
+  keys = Set.of(drawn.files.keys()).difference(drawn.used_files())
+  for name in keys { with_trial.files[name].fields.add("age_band") }
+  with_trial.activities["trial"] = Activity {
+    ..drawn.activities["a0"],
+    kind: "drug_trial",
+    files: keys,
+  }
+
+  (chosen, with_trial)
+}
+
 // Most drawn studies need full review or are identifiable already, so an unlisted file of names
 // can't matter to them. This also tries each one as a review of records that nobody can identify,
 // beside a list of names or of a combination.

@@ -14,7 +14,9 @@
    combination, through the declared files, however long the chains and however the fields are spread.
 3. No activity escapes full review unless it meets every condition of an exemption category.
 4. Each required form is listed exactly once per participant group, and no other form is listed.
-5. A suggested redesign really gives the level that it promises.
+5. Making a redesign's listed changes gives the level that it promises. Nothing else leaves the study
+   but the dropped activities' answers, the files that go with them, and groups that are in no
+   activity.
 6. A description with an undeclared name or a missing part is refused, and gets no level. Only
    `funder_level` may be left out.
 7. Every file that has names, or a whole combination by itself, shows in the review: in a connection
@@ -27,6 +29,8 @@
 11. A study never gets less review than its funder asks for.
 12. A study that gives no funder's level is reviewed by its activities alone, and neither its report
     nor its JSON says anything of a funder.
+13. No redesign gives anybody answers that they didn't already hold.
+14. Every revised study is accepted when it's reviewed again.
 
 ## Other rules
 - Names are compared exactly, and have to be declared. A name with nothing to see is refused, and so
@@ -67,7 +71,11 @@
   groups, and never drops them all. It never splits a group, or changes an activity's kind or the
   funder's level. A report with no redesigns says so, unless the study is exempt or the funder sets
   its level.
-- A redesign may hand a key to a new custodian, who holds nothing else. It never does so with answers.
+- Dropping an activity removes only its answers. Each file of answers that no remaining activity lists
+  loses its sensitive and ordinary fields, even one that's in another class too. The whole file goes
+  only if that alone leaves it with no field and fewer than two codes. Otherwise it stays, and counts
+  as any other key does.
+- A redesign may hand a key to a new custodian, who holds nothing else.
 - In the report, a control character in a name is shown as U+FFFD. A category for another kind of
   activity is reported as just that, and `--json` has its other unmet conditions.
 - The report quotes the names of files, and of activities in a change, and no others. So the forms

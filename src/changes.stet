@@ -99,7 +99,7 @@ pub spec fn is_changed_file(
     after.fields.has(name)
         == (before.fields.has(name)
           and not changes.has(:remove_field(part))
-          and (is_listed or not is_answer(fields, name)))
+          and (is_listed or not (fields.sensitive.has(name) or fields.ordinary.has(name))))
       and after.codes.has(name) == (before.codes.has(name) and not changes.has(:remove_code(part)))
       and if study.teams.has(name) {
         after.holders.has(name)
@@ -108,14 +108,10 @@ pub spec fn is_changed_file(
   }
 }
 
-pub spec fn is_answer(fields: Fields, field: Text) -> Bool {
-  fields.sensitive.has(field) or fields.ordinary.has(field)
-}
-
 // Without its answers, the file could neither identify anyone nor join one code to another.
 pub spec fn is_just_answers(fields: Fields, file: File) -> Bool {
   not file.fields.is_empty()
-    and (every field in file.fields { is_answer(fields, field) })
+    and (every field in file.fields { fields.sensitive.has(field) or fields.ordinary.has(field) })
     and file.codes.size < 2
 }
 
@@ -131,16 +127,24 @@ pub fn apply(fields: Fields, study: Study, changes: [Change]) -> Study {
   claim result.funder_level == study.funder_level
 
   asked = Set.of(changes)
-  var revised = study
+  var revised = Study { ..study, files: Map() }
   revised.activities.retain((activity, _) => not asked.has(:drop_activity(WholeActivity {
     activity,
   })))
 
   for activity, edit parts in revised.activities { change_activity(activity, edit parts, asked) }
 
+  used_groups = revised.used_groups()
+  revised.groups.retain((name, _) => used_groups.has(name))
+
+  used_files = revised.used_files()
   var team_keys = Set.of(study.teams.map(team => names.look_of(team)))
   for file, parts in study.files {
     invariant gains_no_holder(study, changes, revised)
+
+    // Answers go with the last activity that lists them, but the rest of their file may be a key.
+    is_listed = used_files.has(file)
+    if not is_listed and goes_with_its_answers(fields, parts) { continue }
 
     var holders = parts.holders.filter(name => not asked.has(:remove_holder(InFile { file, name })))
 
@@ -153,20 +157,22 @@ pub fn apply(fields: Fields, study: Study, changes: [Change]) -> Study {
     }
 
     revised.files[file] = File {
-      fields: parts.fields.filter(name => not asked.has(:remove_field(InFile { file, name }))),
+      fields: parts.fields.filter(name => {
+        (is_listed or not fields.is_answer(name))
+          and not asked.has(:remove_field(InFile { file, name }))
+      }),
       codes: parts.codes.filter(name => not asked.has(:remove_code(InFile { file, name }))),
       holders,
     }
   }
 
-  // Groups and answers that no activity uses any more go too, but keys stay.
-  used_groups = revised.used_groups()
-  used_files = revised.used_files()
-  revised.groups.retain((name, _) => used_groups.has(name))
-  revised.files.retain(
-    (name, _) => used_files.has(name) or not study.files[name].has_answers(fields)
-  )
   revised
+}
+
+fn goes_with_its_answers(fields: Fields, file: File) -> Bool {
+  file.has_answers(fields)
+    and file.fields.all(field => fields.is_answer(field))
+    and file.codes.size < 2
 }
 
 fn change_activity(activity: Text, edit parts: Activity, asked: Set<Change>) {

@@ -53,7 +53,31 @@ test "a dropped activity takes its own groups and answers with it, but leaves th
   study.activities["mood diary"].files.add("roster")
   after = revised([:drop_activity(WholeActivity { activity: "mood diary" })], study)
   expect after.activities.keys() == ["reading test"] and after.groups.keys() == ["pupils"]
-  expect after.files.keys() == ["roster", "device log", "test results"]
+  expect after.files.keys() == study.files.keys()
+  expect after.files["diary entries"].fields.keys() == ["device_id"]
+}
+
+const drop_trial = Change.drop_activity(WholeActivity { activity: "trial" })
+
+// What's left of the trial's one file after these changes, as its fields and then its codes.
+fn left_of(fields: Str, codes: Str, changes: [Change] = [drop_trial]) -> Text {
+  study = samples.survey_and_trial([("answers", "drug_use", ""), ("log", fields, codes)], "log")
+  file = revised(changes, study).files.get("log") else return "gone"
+  (file.fields.keys() + file.codes.keys()).join(" ")
+}
+
+test "a dropped activity's file goes only if it had nothing but answers and at most one code" {
+  expect left_of(each("income", "opinions genome face_video"), each("", "pid")) == "gone"
+  expect left_of("income", "pid k2") == "pid k2"
+  expect left_of("name genome device_id opinions sex", "") == "name device_id sex"
+  expect left_of("", "pid") == "pid"
+}
+
+test "a dropped activity's file stays, even if other changes empty it" {
+  no_name = Change.remove_field(InFile { file: "log", name: "name" })
+  no_code = Change.remove_code(InFile { file: "log", name: "k2" })
+  expect left_of("income name", "pid", [drop_trial, no_name]) == "pid"
+  expect left_of("income", "pid k2", [drop_trial, no_code]) == "pid"
 }
 
 // Every change that leaves the study its first activity, and each activity its first group.
@@ -111,10 +135,12 @@ test "changes do just what they say, leave a valid study, and never raise its le
 
   for file, before in study.files {
     is_used = after.activities.any((_, activity) => activity.files.has(file))
-    expect after.files.has(file) == (is_used or not model.has_answers(tables.fields, before))
+    answers = tables.fields.sensitive.union(tables.fields.ordinary)
+    left = before.fields.filter(name => is_used or not answers.has(name))
+    is_gone = left != before.fields and left.is_empty() and before.codes.size < 2
+    expect after.files.has(file) == not is_gone
     kept = after.files.get(file) else continue
-    expect kept.fields
-      == before.fields.filter(name => not changes.has(:remove_field(InFile { file, name })))
+    expect kept.fields == left.filter(name => not changes.has(:remove_field(InFile { file, name })))
     expect kept.codes
       == before.codes.filter(name => not changes.has(:remove_code(InFile { file, name })))
     holders =

@@ -25,6 +25,7 @@ type Approach =
 
 pub spec fn is_right(tables: Tables, study: Study, redesign: Redesign) -> Bool {
   identical(redesign.study, changes.apply(tables.fields, study, redesign.changes))
+    and changes.are_made(tables.fields, study, redesign.changes, redesign.study)
     and redesign.level == level_of(tables, redesign.study)
     and redesign.level.rank < level_of(tables, study).rank
     and redesign.study.funder_level == study.funder_level
@@ -55,12 +56,14 @@ pub spec fn could_take(study: Study, name: Text, category: Category) -> Bool {
   }
 }
 
-// Nobody gets answers that they didn't already hold.
+// Nobody gets answers that they didn't already hold. A file of answers can only change hands once
+// no activity lists it and it has none left.
 pub spec fn keeps_answers_with_their_teams(fields: Fields, study: Study, revised: Study) -> Bool {
-  every name, before in study.files {
-    if before.has_answers(fields) and revised.files.get(name) is some(after) {
-      before.holders.has_all(after.holders)
-    }
+  every name, after in revised.files {
+    study.files.get(name) is some(before)
+      and if after.has_answers(fields) or (before.has_answers(fields) and revised.uses_file(name)) {
+        before.holders.has_all(after.holders)
+      }
   }
 }
 
@@ -81,7 +84,12 @@ pub fn suggest(tables: Tables, study: Study) -> List<Redesign> {
     if target.rank >= current.rank or not study.funder_allows(target) { continue }
     for approach in Approach.all {
       proposed = activity_changes(tables, study, findings, target, approach) else continue
-      candidates = proposed + data_changes(tables.fields, study, reach, approach)
+
+      // A file whose answers go with a dropped activity is then a key like any other.
+      drops = proposed.filter(change => change is :drop_activity(_))
+      left = changes.apply(tables.fields, study, drops)
+      left_reach = identity.find_reach(tables.fields, left.files)
+      candidates = proposed + data_changes(tables.fields, left, left_reach, approach)
       needed = only_needed(tables, study, candidates, target)
       if found.any(earlier => Set.of(earlier.changes) == Set.of(needed)) { continue }
 

@@ -182,7 +182,7 @@ test "a change that would make a study exempt promises only the funder's level" 
 }
 
 test "a redesign is a valid study, has its level, and needs all its changes" (sketch: WorldSketch) {
-  (tables, study) = worlds.world_with_funder(sketch)
+  (tables, study) = worlds.world_with_trial(sketch)
   for redesign in suggest(tables, study) {
     redesign.study.check(tables)
     expect model.study_level(tables, redesign.study) == redesign.level
@@ -226,7 +226,7 @@ test "redesigns are all different, and come nearest level first, at most five to
 test "a redesign keeps what it can of each activity, and gives no answers away" (
   sketch: WorldSketch,
 ) {
-  (tables, study) = worlds.world_with_funder(sketch)
+  (tables, study) = worlds.world_with_trial(sketch)
   for redesign in suggest(tables, study) {
     revised = redesign.study
     expect revised.funder_level == study.funder_level
@@ -240,7 +240,8 @@ test "a redesign keeps what it can of each activity, and gives no answers away" 
     }
 
     for name, file in revised.files {
-      if model.has_answers(tables.fields, study.files[name]) {
+      is_listed = revised.activities.any((_, activity) => activity.files.has(name))
+      if model.has_answers(tables.fields, if is_listed { study.files[name] } else { file }) {
         expect study.files[name].holders.has_all(file.holders)
       }
     }

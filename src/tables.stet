@@ -103,6 +103,10 @@ internal fn Fields.all(self) -> Set<Text> {
   @identifying.union(@linking).union(@sensitive).union(@ordinary).union(@indirect)
 }
 
+internal fn Fields.is_answer(self, field: Str) -> Bool {
+  @sensitive.has(field) or @ordinary.has(field)
+}
+
 // The fields that are in any combination.
 internal fn Fields.combined(self) -> Set<Text> {
   claim every field: Text {

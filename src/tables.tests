@@ -36,6 +36,10 @@ test "a name can't be blank, or have two spellings" {
   expect refusal(`"debriefing"`, `"assent"`).contains("appears twice")
 }
 
+test "punctuation tells two questions apart" {
+  expect refusal(`"age_band"`, `"q1_1", "q11"`) == "accepted"
+}
+
 test "a row that could never apply is refused" {
   expect refusal(`"level": "limited"`, `"level": "full"`).contains("has to be exempt or limited")
   expect refusal(`["children"]`, `[]`).contains("needs at least one name")

@@ -5,7 +5,29 @@ import ./study { Study, StudyError }
 import ./tables { Tables }
 
 // Ways to spell a name that a reader would take for the same name. Each number picks a character.
-data Disguise { is_upper: Bool, space: (u16, List<u16>), invisible: List<(u8, u16)> }
+data Disguise {
+  is_upper: Bool,
+  is_decomposed: Bool,
+  letter_i: LetterI,
+  space: (u16, List<u16>),
+  invisible: List<(u8, Invisible)>,
+  separators: List<(u8, Separator, u16)>,  // These only disguise a team or a code.
+}
+
+table LetterI    | spelling: Str {
+  small          | "i"
+  capital        | "I"
+  dotless        | "\u{131}"
+  dotted_capital | "\u{130}"
+}
+
+type Invisible = ignorable(u16) | control(u16) | blank_braille
+
+table Separator | property: Str {
+  space         | "White_Space"
+  punctuation   | "P"
+  symbol        | "S"
+}
 
 // Picks one of the characters that have this Unicode property.
 fn char_with(property: Str, pick: u16) -> Char {
@@ -15,13 +37,32 @@ fn char_with(property: Str, pick: u16) -> Char {
   Char.of(u32(code)) else panic("the ranges are of characters")
 }
 
-fn disguised(name: Str, disguise: Disguise) -> Text {
+fn Invisible.char(self) -> Char {
+  match self {
+    :ignorable(pick) => char_with("Default_Ignorable_Code_Point", pick)
+    :control(pick) => {
+      control = char_with("Cc", pick)
+      if control.is_space() { '\u{0}' } else { control }
+    }
+    :blank_braille => '\u{2800}'
+  }
+}
+
+fn disguised(kind: Kind, name: Str, disguise: Disguise) -> Text {
   picks = [disguise.space.0] + disguise.space.1.first_items(2)
   space = Text.from_chars(picks.map(pick => char_with("White_Space", pick)))
-  cased = if disguise.is_upper { unicode.upper(name) } else { Text(name) }
+  lettered = name.replace("i", disguise.letter_i.spelling)
+  cased = if disguise.is_upper { unicode.upper(lettered) } else { lettered }
   var chars = "{cased} ".replace(" ", space).char_list()
-  for (place, pick) in disguise.invisible.first_items(3) {
-    chars.insert(place % (chars.size + 1), char_with("Default_Ignorable_Code_Point", pick))
+  if kind is :team | :code {
+    for (place, separator, pick) in disguise.separators.first_items(3) {
+      chars.insert(place % (chars.size + 1), char_with(separator.property, pick))
+    }
+  }
+
+  if disguise.is_decomposed { chars = unicode.nfd(Text.from_chars(chars)).char_list() }
+  for (place, invisible) in disguise.invisible.first_items(3) {
+    chars.insert(place % (chars.size + 1), invisible.char())
   }
 
   Text.from_chars(chars)
@@ -55,8 +96,9 @@ fn level_with(added: [(Kind, Text)]) -> Text {
   review.review(tables, study).level.name
 }
 
-test "two names that read the same are refused, whatever they name" (kind: Kind, way: Disguise) {
-  twin = disguised("école du soir", way)
+test "two names that read the same are refused, whatever they name" (way: Disguise) {
+  kind = each(Kind.all)
+  twin = disguised(kind, "école du soir", way)
   expect level_with([(kind, "école du soir"), (kind, twin)]) fails NameError.look_alike(..)
 }
 
@@ -64,22 +106,54 @@ test "names that read differently are accepted, however they're spelled" (
   kind: Kind,
   way: Disguise,
 ) {
-  other = each("ecole du soir", "écoledu soir", "école du soir 2")
-  expect level_with([(kind, "école du soir"), (kind, disguised(other, way))]) == "full"
+  other = each("ecole du soir", "école du soïr", "école du soir 2", "du soir école")
+  expect level_with([(kind, "école du soir"), (kind, disguised(kind, other, way))]) == "full"
 }
 
-test "a name with nothing to see is blank" (kind: Kind, way: Disguise) {
-  expect level_with([(kind, disguised("", way))]) fails NameError.blank(_)
+test "spaces and punctuation tell names apart, unless they're of teams or codes" {
+  kind = each(Kind.all)
+  other = each("écoledu soir", "école-du-soir", "école du soir+")
+  pair: List<(Kind, Text)> = [(kind, "école du soir"), (kind, other)]
+  if kind is :team | :code {
+    expect level_with(pair) fails NameError.look_alike(..)
+  } else {
+    expect level_with(pair) == "full"
+  }
+}
+
+test "a name with nothing to see is blank, as is a team or a code with no letter or digit" (
+  way: Disguise,
+) {
+  kind = each(Kind.all)
+  expect level_with([(kind, disguised(kind, "", way))]) fails NameError.blank(_)
 }
 
 test "a code can't read like a field" (way: Disguise) {
-  expect level_with([(Kind.code, disguised("email", way))]) fails StudyError.code_is_a_field(_)
+  field = each("email", "student_number", "student number", "deviceid")
+  expect level_with([(Kind.code, disguised(:code, field, way))]) fails StudyError.code_is_a_field(_)
 }
 
 test "a custodian never reads like one of the study's teams" (way: Disguise) {
   var study = samples.study()
-  study.teams.add(disguised("a new custodian of roster", way))
+  study.teams.add(disguised(:team, "a new custodian of roster", way))
   change = changes.Change.remove_holder(InFile { file: "roster", name: "sleep lab" })
   revised = changes.apply(samples.tables().fields, study, [change])
   expect revised.files["roster"].holders.keys() == ["a new custodian of roster (2)"]
+}
+
+test "a revised study is accepted, however alike its custodians' files are" (
+  ways: (Disguise, Disguise),
+) {
+  keys = [
+    disguised(:team, "key", ways.0) + "+",
+    disguised(:team, "key", ways.1) + "-",
+    Text("key 2"),
+  ]
+  var study = samples.drug_survey([("answers", "drug_use", "pid"), ("key", "name", "pid")])
+  for key in keys { study.files[key] = study.files["key"] }
+  redesigns = review.review(samples.tables(), study).redesigns
+  expect redesigns[0].study.teams.size == study.teams.size + 4
+  for redesign in redesigns {
+    expect review.review(samples.tables(), redesign.study).level == redesign.level
+  }
 }

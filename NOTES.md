@@ -36,8 +36,13 @@
 - Names are compared exactly, and have to be declared. A name with nothing to see is refused, and so
   are two declared names that differ only in case, in invisible characters, in the spaces around
   them, or in the kind or number of spaces between their words.
-- A code can't have the name of a field in the tables, even with those differences, since that could
-  hide an identifier.
+- The invisible characters are Unicode's default ignorable ones, control characters that aren't
+  spaces, and the blank Braille cell. The letters i, I, ı and İ count as one.
+- Two teams or two codes are also refused if they have the same letters, with their accents, and the
+  same digits, in order and ignoring case. One with no letter or digit is blank. A digit is 0 to 9 in
+  any script, so "²" and "Ⅱ" aren't digits. Spaces and punctuation still tell other names apart.
+- A code can't have the letters and digits of a field in the tables, since that could hide an
+  identifier.
 - A study needs an activity, an activity a group, a group a population, and a file a holder. An
   activity may have no files.
 - Every group has to be in an activity, and so does every file with a sensitive or ordinary field. A
@@ -75,7 +80,8 @@
   loses its sensitive and ordinary fields, even one that's in another class too. The whole file goes
   only if that alone leaves it with no field and fewer than two codes. Otherwise it stays, and counts
   as any other key does.
-- A redesign may hand a key to a new custodian, who holds nothing else.
+- A redesign may hand a key to a new custodian, who holds nothing else. If its name would count as
+  another team's, it gets a number, as in "a new custodian of HIV- (2)".
 - In the report, a control character in a name is shown as U+FFFD. A category for another kind of
   activity is reported as just that, and `--json` has its other unmet conditions.
 - The report quotes the names of files, and of activities in a change, and no others. So the forms

@@ -138,7 +138,7 @@ pub fn apply(fields: Fields, study: Study, changes: [Change]) -> Study {
   revised.groups.retain((name, _) => used_groups.has(name))
 
   used_files = revised.used_files()
-  var team_keys = Set.of(study.teams.map(team => names.look_of(team)))
+  var team_keys = Set.of(study.teams.map(team => names.look_of(:team, team)))
   for file, parts in study.files {
     invariant gains_no_holder(study, changes, revised)
 
@@ -183,7 +183,7 @@ fn change_activity(activity: Text, edit parts: Activity, asked: Set<Change>) {
 
 fn take_unused_name(edit taken_keys: Set<Text>, wanted: Str) -> Text {
   var name = Text(wanted), number = 1
-  while not taken_keys.add(names.look_of(name)) {
+  while not taken_keys.add(names.look_of(:team, name)) {
     number += 1
     name = "{wanted} ({number})"
   }

@@ -34,33 +34,62 @@ pub NameError is Shown {
   }
 }
 
-// Two names look alike if they have the same key here. It leaves out case, invisible characters and
-// the kind and amount of space, any of which pasted text can change unnoticed.
-pub fn look_of(name: Str) -> Text {
-  visible = Text.from_chars(name.char_list().filter(c => not unicode.is_default_ignorable(c)))
-  unicode.name_key(unicode.words(visible).join(" "))
+const dotless_i = '\u{131}'
+const dot_above = '\u{307}'
+const blank_braille = '\u{2800}'
+
+// Two names of one kind look alike if they have the same key here. It leaves out case, invisible
+// characters and the kind and amount of space, any of which pasted text can change unnoticed. A
+// second spelling of a team or a code would cut a chain of links, so theirs has only their letters
+// and digits.
+pub fn look_of(kind: Kind, name: Str) -> Text {
+  visible = Text.from_chars(name.char_list().filter(c => not is_invisible(c)))
+  folded = unicode.name_key(unicode.words(visible).join(" "))
+
+  // In this form an accent is a character of its own, which follows its base.
+  var key = "", base = ' '
+  for c in unicode.nfd(folded).chars {
+    if not is_accent(c) { base = c }
+    if kind is :team | :code and not (unicode.is_letter(base) or unicode.is_digit(c)) { continue }
+
+    // Turkish pairs the cases of i differently, so it's the same letter with or without its dot.
+    if c == dot_above and (base == 'i' or base == dotless_i) { continue }
+    key.push_char(if c == dotless_i { 'i' } else { c })
+  }
+
+  key
+}
+
+fn is_invisible(c: Char) -> Bool {
+  unicode.is_default_ignorable(c)
+    or c == blank_braille
+    or (unicode.category(c) is :control and not c.is_space())
+}
+
+fn is_accent(c: Char) -> Bool {
+  unicode.category(c) is :nonspacing_mark | :spacing_mark | :enclosing_mark
 }
 
 // No name is blank, and no two look alike.
-pub spec fn are_distinct(names: [Text]) -> Bool {
+pub spec fn are_distinct(kind: Kind, names: [Text]) -> Bool {
   opaque
 
   every at, name in names {
-    not look_of(name).is_empty()
-      and every earlier in names[..at] { look_of(earlier) != look_of(name) }
+    not look_of(kind, name).is_empty()
+      and every earlier in names[..at] { look_of(kind, earlier) != look_of(kind, name) }
   }
 }
 
 pub fn check_declared(kind: Kind, names: [Text]) {
-  claim succeeds == are_distinct(names)
+  claim succeeds == are_distinct(kind, names)
 
   var spellings = Map<Text, Text>()
   for at, name in names {
     invariant every key: Text {
-      spellings.has(key) == any earlier in names[..at] { look_of(earlier) == key }
+      spellings.has(key) == any earlier in names[..at] { look_of(kind, earlier) == key }
     }
 
-    key = look_of(name)
+    key = look_of(kind, name)
     if key.is_empty() { fail NameError.blank(kind) }
     if spellings.put(key, name) is some(first) { fail NameError.look_alike(kind, first, name) }
   }

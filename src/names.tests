@@ -121,6 +121,20 @@ test "spaces and punctuation tell names apart, unless they're of teams or codes"
   }
 }
 
+test "an accent counts on a letter of a team or a code, and nowhere else" {
+  kind = each(Kind.team, Kind.code)
+  expect look_of(kind, "\u{915}\u{93F}") != look_of(kind, "\u{915}\u{940}")
+  expect look_of(kind, "z\u{307}") != look_of(kind, "z")
+  expect look_of(kind, "\u{301}lab-\u{301} \u{2260} 2\u{FE0F}\u{20E3}") == look_of(kind, "lab 2")
+  expect look_of(kind, "\u{301}").is_empty()
+}
+
+test "the four letters i count as one under any accent" {
+  kind = each(Kind.all)
+  accent = each("\u{301}", "\u{323}", "\u{307}")
+  expect look_of(kind, each(LetterI.all).spelling + accent) == look_of(kind, "i" + accent)
+}
+
 test "a name with nothing to see is blank, as is a team or a code with no letter or digit" (
   way: Disguise,
 ) {

@@ -94,13 +94,13 @@ pub spec fn Study.is_valid(self, tables: Tables) -> Bool {
 pub spec fn Study.has_distinct_names(self, fields: Fields) -> Bool {
   opaque
 
-  names.are_distinct(@teams.keys())
-    and names.are_distinct(@codes.keys())
-    and names.are_distinct(@groups.keys())
-    and names.are_distinct(@files.keys())
-    and names.are_distinct(@activities.keys())
+  names.are_distinct(:team, @teams.keys())
+    and names.are_distinct(:code, @codes.keys())
+    and names.are_distinct(:group, @groups.keys())
+    and names.are_distinct(:file, @files.keys())
+    and names.are_distinct(:activity, @activities.keys())
     and every code in @codes {
-      every field in fields.all() { names.look_of(code) != names.look_of(field) }
+      every field in fields.all() { names.look_of(:code, code) != names.look_of(:code, field) }
     }
 }
 
@@ -151,9 +151,9 @@ fn Study.check_declarations(self, tables: Tables) {
   names.check_declared(:activity, @activities.keys())
 
   // A code such as "email" would hide that a file names people.
-  field_keys = Set.of(tables.fields.all().map(field => names.look_of(field)))
+  field_keys = Set.of(tables.fields.all().map(field => names.look_of(:code, field)))
   for code in @codes {
-    if field_keys.has(names.look_of(code)) { fail StudyError.code_is_a_field(code) }
+    if field_keys.has(names.look_of(:code, code)) { fail StudyError.code_is_a_field(code) }
   }
 }
 

@@ -123,13 +123,13 @@ internal fn Fields.combined(self) -> Set<Text> {
 pub spec fn Tables.is_valid(self) -> Bool {
   opaque
 
-  names.are_distinct(@fields.all().keys())
+  names.are_distinct(:field, @fields.all().keys())
     and @fields.has_valid_combinations()
-    and names.are_distinct(@activity_kinds.keys())
-    and names.are_distinct(@populations.keys())
-    and names.are_distinct(@features.keys())
-    and names.are_distinct(@categories.keys())
-    and names.are_distinct(@forms.keys())
+    and names.are_distinct(:activity_kind, @activity_kinds.keys())
+    and names.are_distinct(:population, @populations.keys())
+    and names.are_distinct(:feature, @features.keys())
+    and names.are_distinct(:category, @categories.keys())
+    and names.are_distinct(:form, @forms.keys())
     and (every _, category in @categories {
       @activity_kinds.has_all(category.activity_kinds)
         and @populations.has_all(category.populations)
@@ -149,7 +149,7 @@ pub spec fn Tables.declares_names_in(self, trigger: Trigger) -> Bool {
 pub spec fn Fields.has_valid_combinations(self) -> Bool {
   opaque
 
-  names.are_distinct(@combinations.keys())
+  names.are_distinct(:combination, @combinations.keys())
     and (every _, combination in @combinations { @is_valid_combination(combination) })
     and every field in @indirect {
       any _, combination in @combinations { combination.has(field) }

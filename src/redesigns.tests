@@ -205,6 +205,26 @@ test "a researcher who makes just the listed changes gets the promised level" (
   }
 }
 
+test "the changes that are kept are those left by taking them back one at a time" (
+  sketch: WorldSketch,
+) {
+  (tables, study) = worlds.world(sketch)
+  reach = identity.find_reach(tables.fields, study.files)
+  for approach in Approach.all {
+    candidates = data_changes(tables.fields, study, reach, approach)
+    target = model.study_level(tables, changes.apply(tables.fields, study, candidates))
+    var kept = candidates
+    for at in reverse 0..candidates.size {
+      fewer = kept[..at] + kept[at + 1..]
+      if model.study_level(tables, changes.apply(tables.fields, study, fewer)) == target {
+        kept = fewer
+      }
+    }
+
+    expect only_needed(tables, study, candidates, target) == kept
+  }
+}
+
 test "the lowest level that any design could have is offered" (sketch: WorldSketch) {
   (tables, study) = worlds.world_with_funder(sketch)
   lowest = suggest(tables, study).last()?.level else model.study_level(tables, study)
@@ -305,4 +325,37 @@ fn most_changes(need: Need, count: Int) -> Int {
 
 test "a study can need many changes of any one kind" {
   expect most_changes(each(Need.all), 20) >= 20
+}
+
+// The classes that a questionnaire's questions are in.
+type Questions =
+  | sensitive
+  | identifying
+  | sensitive_and_identifying
+  | ordinary_and_identifying
+  | mixed
+
+// Reviews a survey of children with this many questions in each of three files, and returns the
+// size of its longest redesign. test/growth.sh counts the work that it takes.
+fn most_removals(questions: Questions, count: Int) -> Int {
+  var tables = samples.tables(), study = copy samples.study()
+  for at in 0..count {
+    name = "q{at}"
+    classes = if questions is :mixed { Questions.all[at % 4] } else { questions }
+    if classes is :sensitive | :sensitive_and_identifying { tables.fields.sensitive.add(name) }
+    if classes is :ordinary_and_identifying { tables.fields.ordinary.add(name) }
+    if classes is not :sensitive { tables.fields.identifying.add(name) }
+    study.files["diary entries"].fields.add(name)
+  }
+
+  for wave in ["second wave", "third wave"] {
+    study.files[wave] = study.files["diary entries"]
+    study.activities["mood diary"].files.add(wave)
+  }
+
+  review.review(tables, study).redesigns.map(redesign => redesign.changes.size).max() else 0
+}
+
+test "a study can need many questions removed, whichever classes they're in" {
+  expect most_removals(each(Questions.all), 20) >= 45
 }

@@ -90,7 +90,7 @@ pub fn suggest(tables: Tables, study: Study) -> List<Redesign> {
       left = changes.apply(tables.fields, study, drops)
       left_reach = identity.find_reach(tables.fields, left.files)
       candidates = proposed + data_changes(tables.fields, left, left_reach, approach)
-      needed = only_needed(tables, study, candidates, target)
+      needed = only_needed(tables, left, candidates, target)
       if found.any(earlier => Set.of(earlier.changes) == Set.of(needed)) { continue }
 
       revised = changes.apply(tables.fields, study, needed)
@@ -249,16 +249,59 @@ fn field_removals(name: Text, file: File, class: Set<Text>) -> List<Change> {
     .map(field => Change.remove_field(InFile { file: name, name: field }))
 }
 
+// Returns the candidates that the target can't be reached without. The drops always are needed, and
+// `left` is the study after those. Alike fields of one file are needed all together or not at all,
+// so the search has just one stand-in for them, and a long questionnaire doesn't slow it down.
+fn only_needed(tables: Tables, left: Study, candidates: [Change], target: Level) -> List<Change> {
+  claim every change in result { candidates.has(change) }
+  claim every change in candidates {
+    if change is :drop_activity(_) { result.has(change) }
+  }
+
+  stand_ins = stand_ins_for(tables.fields)
+  var short = left
+  for _, edit file in short.files {
+    file.fields = Set.of(file.fields.map(field => stand_ins[field]))
+  }
+
+  // The search starts from the end, so a stand-in takes the place of the last of its fields.
+  listed = Set.of(candidates).keys()
+  last_first = listed.reversed().filter_map(change => as_tried(stand_ins, change))
+  kept = Set.of(take_back(tables, short, Set.of(last_first).keys().reversed(), target))
+  listed.filter(change => kept.has(as_tried(stand_ins, change) else return true))
+}
+
+// Gives each field the first one that's in the same classes, which does just the same to a level.
+// A field that joins files or is in a combination is like no other, and stands for itself.
+fn stand_ins_for(fields: Fields) -> Map<Text, Text> {
+  unlike = fields.combined().union(fields.linking)
+  var firsts = Map<(Bool, Bool, Bool), Text>(), stand_ins = Map<Text, Text>()
+  for field in fields.all() {
+    classes =
+      (fields.identifying.has(field), fields.sensitive.has(field), fields.ordinary.has(field))
+    stand_ins[field] = if unlike.has(field) { field } else { firsts.get_or_insert(classes, field) }
+  }
+
+  stand_ins
+}
+
+// The change as the search tries it, or none if it's never taken back.
+fn as_tried(stand_ins: Map<Text, Text>, change: Change) -> Change? {
+  match change {
+    :drop_activity(_) => none
+    :remove_field(field) => :remove_field(InFile { ..field, name: stand_ins[field.name] })
+    else => change
+  }
+}
+
 // Takes back each change that the target can be reached without, starting from the last. Since no
 // change raises the level, a whole run of them can be tried at once, and each one left is needed.
-fn only_needed(
+fn take_back(
   tables: Tables,
   study: Study,
   take candidates: List<Change>,
   target: Level,
 ) -> List<Change> {
-  claim every change in result { (old candidates).has(change) }
-
   var kept = candidates, end = kept.size, run = 1
   while end > 0 {
     start = max(end - run, 0)

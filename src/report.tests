@@ -465,10 +465,26 @@ test "the report has no design changes where the funder sets the level" {
     == up_to_forms.replace("review: full", "review: full (set by the funder)")
 }
 
-test "a funder that asks for less than an activity needs isn't said to set the level" {
+test "a funder that asks for less than an activity needs gets the third line, and no more" {
+  survey = samples.drug_survey([("answers", "drug_use name", "")])
+  expect report_for(survey, :exempt) == """
+    Study: Drug survey
+    Recommended review: limited
+    The funder asks for exempt review, but the activities need more.
+
+    {report_for(survey, none).cut_text("\n\n").1 else ""}
+    """
+}
+
+test "the options stop at the level of a funder that asks for too little, and the report says why" {
+  line = "The funder asks for limited review, but the activities need more.\n"
   plain = report_for(samples.study(), none)
-  expect report_for(samples.study(), :exempt) == plain
-  expect report_for(samples.study(), :limited) == plain.cut_text("  Option 6, for exempt").0
+  with_line = plain.replace("review: full\n", "review: full\n{line}")
+  expect report_for(samples.study(), :limited) == with_line.cut_text("  Option 6, for exempt").0
+  expect report_for(samples.study(), :exempt)
+    == with_line.replace("asks for limited", "asks for exempt")
+  expect not plain.contains("funder")
+    and not report_for(samples.study(), :full).contains("asks for")
 }
 
 test "the level if listed is given only if it's higher than the funder's" {

@@ -155,6 +155,19 @@ fn read_change(line: Str, revised: Study) -> Change? {
   :remove_holder(InFile { file, name })
 }
 
+// Returns the recommended level and the funder's, from the lines before the first section.
+fn read_levels(printed: Str) -> (Level, Level?)? {
+  top = try printed.cut_text("\n\n").0.strip_prefix("Study: generated\nRecommended review: ")
+  if top.strip_suffix(" (set by the funder)") is some(name) {
+    level = try Level.from_name(name)
+    return (level, some(level))
+  }
+
+  too_little = "#\nThe funder asks for # review, but the activities need more."
+  some([needed, asked]) = read_as(top, too_little) else return (try Level.from_name(top), none)
+  (try Level.from_name(needed), some(try Level.from_name(asked)))
+}
+
 const no_redesigns = "None would, short of splitting a group or changing an activity's kind."
 
 fn expect_redesigns(options: [Entry], redesigns: [Redesign]) {
@@ -177,8 +190,8 @@ test "the report says all that the review does, and nothing else" (sketch: World
   printed = text(found)
   is_set_by_funder = study.funder_level is some(asked)
     and found.activities.all(finding => Int(finding.level) <= Int(asked))
-  reason = if is_set_by_funder { " (set by the funder)" } else { "" }
-  expect printed.starts_with("Study: generated\nRecommended review: {found.level}{reason}\n\n")
+  expect read_levels(printed) == (found.level, study.funder_level)
+  expect printed.contains("(set by the funder)") == is_set_by_funder
   has_options = found.level is not :exempt and not is_set_by_funder
   optional_sections = [not found.unlisted_names.is_empty(), has_options]
   expect printed.count("\n\n") == 3 + optional_sections.count(is_there => is_there)

@@ -1,12 +1,7 @@
 # Notes
 
 ## Open questions
-- **What if a funder asks for less review than an activity needs?** The ticket would recommend the
-  funder's level, but rule 1 and SPEC.md forbid that, and they win. The study gets the level that
-  its activities need, with the forms for that level. The report doesn't say "set by the funder", or
-  mention the funder at all, though the JSON still has `funder_level`. The design decides the level
-  there, so redesigns are still offered, down to the funder's level and no lower. The alternatives
-  are to refuse such a study, or to give the funder's lower level in the report too.
+None.
 
 ## Rules that must always hold
 1. A study's level is never lower than that of any activity within it.
@@ -67,6 +62,9 @@
 - A group's forms go by the whole study's level, even if it only takes part in an exempt activity.
 - The funder sets the level if it asks for at least as much as every activity needs, so it does on a
   tie. A `funder_level` of null counts as left out.
+- If an activity needs more review than the funder asks for, the study gets the activities' level and
+  its forms. The report doesn't say "(set by the funder)", and its third line gives the funder's
+  level. Redesigns go down to that level, and no lower.
 - For each lower level that the funder allows there are up to five redesigns, the nearest level
   first: separate the files, cut the links, remove the names, remove the sensitive fields, or narrow
   the activities. Each needs all of its changes, but may not be the smallest possible. Separating

@@ -98,8 +98,11 @@ that section. The JSON and the library's review have `funder_level` as the study
 JSON leaves it out if the study does.
 
 A funder can't lower a level. If an activity needs more review than the funder asks for, the study
-gets that activity's level and its forms, and the report doesn't say that the funder set it. Its
-redesigns go down to the funder's level, and no lower.
+gets that activity's level and its forms. Its redesigns go down to the funder's level, and no lower.
+The report shows that the two disagree:
+
+    Recommended review: limited
+    The funder asks for exempt review, but the activities need more.
 
 ## Writing the tables
 

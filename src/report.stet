@@ -13,6 +13,9 @@ pub fn text(review: Review) -> Text {
   is_set_by_funder = review.funder_level == review.level
   reason = if is_set_by_funder { " (set by the funder)" } else { "" }
   var lines: List<Text> = ["Study: {review.title}", "Recommended review: {review.level}{reason}"]
+  if review.funder_level is some(asked) and not is_set_by_funder {
+    lines.push("The funder asks for {asked} review, but the activities need more.")
+  }
 
   lines.append(["", "Who can connect data to names"])
   if review.connections.is_empty() { lines.push("  No one team can.") }

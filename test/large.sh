@@ -40,7 +40,9 @@ grep -qx '  pupils: parental permission, assent, data authorization' report
 
 # A funder's limited review leaves the redesigns as they are, and its full review needs none.
 sed 's/"title"/"funder_level": "limited", &/' study.json > funded.json
-timeout 50 "$PROGRAM" "$examples/tables.json" funded.json | diff report -
+timeout 50 "$PROGRAM" "$examples/tables.json" funded.json > funded
+[ "$(sed -n 3p funded)" = 'The funder asks for limited review, but the activities need more.' ]
+sed 3d funded | diff report -
 
 sed 's/"title"/"funder_level": "full", &/' study.json > funded.json
 timeout 10 "$PROGRAM" "$examples/tables.json" funded.json > report

@@ -21,15 +21,18 @@ To use the library in another Stet project, run `stet add THIS_FOLDER ethics/rev
 network, and fails if the tables or the study have a mistake in them.
 
 ```stet
-import json
-import ethics/review_level { Study, Tables }
+import ethics/review_level
 
 pub fn needs_full_review(tables_json: Str, study_json: Str) -> Bool {
-  tables = json.decode_strict<Tables>(tables_json)
-  study = json.decode_strict<Study>(study_json)
+  tables = review_level.read_tables(tables_json)
+  study = review_level.read_study(study_json)
   review_level.review(tables, study).level is :full
 }
 ```
+
+**Read the JSON with `read_tables` and `read_study`,** as the command does. They refuse a part that they
+don't know, and the error names it. A reader that skips unknown parts, such as `json.decode`, can
+lower the level: it takes a study with the misspelled `"funder-level": "full"` to have no funder.
 
 ## Describing a study
 

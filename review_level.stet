@@ -8,6 +8,7 @@ import ./src/identity
 import ./src/levels
 import ./src/linkage
 import ./src/names
+import ./src/reading
 import ./src/redesigns
 import ./src/report as reports
 import ./src/review as reviews
@@ -49,10 +50,21 @@ pub type InActivity = changes.InActivity
 pub type WholeActivity = changes.WholeActivity
 
 // Why a description is refused.
+pub type JsonError = reading.JsonError
 pub type NameError = names.NameError
 pub type Kind = names.Kind
 pub type TablesError = rules.TablesError
 pub type StudyError = studies.StudyError
+
+// Reads the tables as the command does, and checks them. Use this and not `json.decode`, which
+// skips a misspelled part.
+pub fn read_tables(source: [u8]) -> Tables fails JsonError | NameError | TablesError {
+  reading.read_tables(source)
+}
+
+// Reads a study as the command does. `json.decode` would skip a misspelled `funder_level`, and so
+// could lower the level. Its names are checked by `review`, which has the tables.
+pub fn read_study(source: [u8]) -> Study fails JsonError { reading.read_study(source) }
 
 // Fails if the tables or the study have a mistake in them. The claims are in src/review.stet.
 pub fn review(tables: Tables, study: Study) -> Review fails NameError | TablesError | StudyError {

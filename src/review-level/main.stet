@@ -1,8 +1,8 @@
 // review-level TABLES STUDY [--json]
 import cli
 import io
-import json { Json }
-import review_level { Study, Tables }
+import json
+import review_level
 import system
 
 // Recommends exempt, limited or full ethics review for a planned study.
@@ -20,22 +20,16 @@ fn invalid(file: cli.File, reason: Str) -> Failure {
   Failure { exit_code: 1, message: "{file.text()}: {reason}" }
 }
 
-fn load<T: Json + Owned>(file: cli.File) -> T {
-  source = io.read(file.path()) catch e { fail Failure { exit_code: 2, message: "{e.unquoted()}" } }
-  json.decode_strict<T>(source) catch e { fail invalid(file, json_mistake(e)) }
-}
-
-// The error's own text is meant for a log, and hides the names that a researcher needs to see.
-fn json_mistake(error: json.Error) -> Text {
-  if error.path.is_empty() { "{error.reason}" } else { "{error.path}: {error.reason}" }
+fn contents(file: cli.File) -> List<u8> {
+  io.read(file.path()) catch e { fail Failure { exit_code: 2, message: "{e.unquoted()}" } }
 }
 
 fn run(options: Options) {
-  // The review checks the tables too, but then the message would name the wrong file.
-  tables = load<Tables>(options.tables)
-  tables.check() catch e { fail invalid(options.tables, "{e}") }
+  tables_json = contents(options.tables)
+  tables = review_level.read_tables(tables_json) catch e { fail invalid(options.tables, "{e}") }
 
-  study = load<Study>(options.study)
+  study_json = contents(options.study)
+  study = review_level.read_study(study_json) catch e { fail invalid(options.study, "{e}") }
   found = review_level.review(tables, study) catch e { fail invalid(options.study, "{e}") }
   output = if options.as_json {
     json.pretty(json.encode(found)) + "\n"

@@ -1,4 +1,5 @@
 // These tests run the real main on a simulated machine.
+import review_level { Study }
 import server/scenarios { CommandResult, run_command, write_file }
 import ../samples
 

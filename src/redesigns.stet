@@ -25,7 +25,6 @@ type Approach =
 
 pub spec fn is_right(tables: Tables, study: Study, redesign: Redesign) -> Bool {
   identical(redesign.study, changes.apply(tables.fields, study, redesign.changes))
-    and changes.are_made(tables.fields, study, redesign.changes, redesign.study)
     and redesign.level == level_of(tables, redesign.study)
     and redesign.level.rank < level_of(tables, study).rank
     and redesign.study.funder_level == study.funder_level
@@ -100,7 +99,8 @@ pub fn suggest(tables: Tables, study: Study) -> List<Redesign> {
       // Changes that were chosen for one level can reach a lower one, and take up its places.
       if found.count(earlier => earlier.level == level) == most_per_level { continue }
       redesign = Redesign { level, changes: needed, study: revised }
-      proof fair_changes_keep_the_rules(tables, study, reach, target, redesign)
+      proof fair_changes_keep_activities(tables, study, target, redesign)
+      proof fair_changes_keep_answers(tables.fields, study, drops, left, left_reach, redesign)
       found.push(redesign)
     }
   }

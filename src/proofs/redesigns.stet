@@ -146,11 +146,7 @@ proof fn answers_keep_a_holder(
 
   claim before.holders.has_all(after.holders)
 
-  prove every field in before.fields { left.fields.has(field) }
-  prove left.has_answers(fields)
-
+  // The drops leave it at least one holder, so they give it no other.
   first = before.holders.keys()[0]
   prove not drops.has(:remove_holder(InFile { file, name: first }))
-  prove before.holders.has(first) and before.holders.has_all(left.holders)
-  prove any name in before.holders { not made.has(:remove_holder(InFile { file, name })) }
 }

@@ -10,8 +10,8 @@ None.
 3. No activity escapes full review unless it meets every condition of an exemption category.
 4. Each required form is listed exactly once per participant group, and no other form is listed.
 5. Making a redesign's listed changes gives the level that it promises. Nothing else leaves the study
-   but the dropped activities' answers, the files that go with them, and groups that are in no
-   activity.
+   but the dropped activities' answers, the files that this alone leaves with no field and fewer than
+   two codes, and groups that are in no activity.
 6. A description with an undeclared name or a missing part is refused, and gets no level. Only
    `funder_level` may be left out.
 7. Every file that has names, or a whole combination by itself, shows in the review: in a connection
@@ -74,10 +74,8 @@ None.
   groups, and never drops them all. It never splits a group, or changes an activity's kind or the
   funder's level. A report with no redesigns says so, unless the study is exempt or the funder sets
   its level.
-- Dropping an activity removes only its answers. Each file of answers that no remaining activity lists
-  loses its sensitive and ordinary fields, even one that's in another class too. The whole file goes
-  only if that alone leaves it with no field and fewer than two codes. Otherwise it stays, and counts
-  as any other key does.
+- A dropped activity's answers include a field that's also identifying or linking, such as genome. A
+  file that had no answers always stays, and so does one that only other changes leave empty.
 - A redesign may hand a key to a new custodian, who holds nothing else. If its name would count as
   another team's, it gets a number, as in "a new custodian of HIV- (2)".
 - In the report, a control character in a name is shown as U+FFFD. A category for another kind of

@@ -48,6 +48,13 @@ out.
 | `activities` | Each activity's `kind`, `groups`, `features`, and the `files` that have its data |
 | `funder_level` | Optional. The level that the award asks for: `exempt`, `limited` or `full` |
 
+Each name has to be spelled one way. Two that differ only in case, spacing or invisible characters are
+refused. Teams and codes are compared by their letters and digits alone, so "participant id" can't be
+declared beside "participant_id", and "student number" can't be a code if student_number is a field.
+**Look-alike letters of another alphabet or width, and different words for one thing, get through.**
+So "lab" with a Cyrillic "a", or "laboratory", can be declared as another team, and a key that it
+holds isn't counted against the lab.
+
 A team can join two files that it holds if they share a code or a linking field. A file is
 identifiable if one team can get from it, by any number of joins, to an identifying field or to every
 field of one combination. An activity's *exposure* is `deidentified` if none of its files is
@@ -83,6 +90,14 @@ recommended one.
 
 A combination that's only whole across several unlisted files isn't shown in that section, and
 doesn't count for the level if listed. It still counts wherever an activity's file can be joined to it.
+
+## Dropping an activity
+
+A redesign that drops an activity removes only its answers. Each file of answers that no remaining
+activity lists loses its sensitive and ordinary fields. The whole file goes only if that alone leaves
+it with no field and fewer than two codes. Otherwise it stays, with its other fields, codes and
+holders, and counts as any other key does. So the same redesign may change it further, or hand it to a
+custodian.
 
 ## Giving a funder's level
 
@@ -141,8 +156,8 @@ Refusals:
   - the study has no activity, or a group or a file of answers is in no activity;
   - a combination has fewer than two fields or repeats one, or an indirect field is in no combination.
 
-  Which names count as blank, or as two spellings of one name, is only tested. The title isn't
-  checked.
+  Which names count as blank, as two spellings of one name or as a field's name is only tested. The
+  title isn't checked.
 
 Levels and forms:
 
@@ -175,18 +190,18 @@ Who can identify what:
 
 Redesigns:
 
-- A redesign has to give the level that it promises. What's proved is that its revised study, which
-  `--json` gives, has that level. That the listed changes lead to that study is only tested, and they
-  can leave something out: the revised study also loses each file of answers that only dropped
-  activities listed, even one that's the key to names for another activity. A study that keeps that
-  key can need more review than was promised (see [REVIEWS.md](REVIEWS.md)).
+- Making a redesign's listed changes gives the level that it promises. Its revised study, which
+  `--json` gives, has that level, and has each of the changes made. Nothing else leaves the study but
+  the dropped activities' answers, the files that go with them by the rule above, and groups that are
+  in no activity. That each custodian is a team of its own is only tested.
 - That a redesign's level is lower than the study's is checked on every call. There are at most five
   redesigns for each level.
 - No redesign changes the funder's level or goes below it. If the funder sets the study's level, there
   are no redesigns.
 - A redesign never drops all the activities. It drops one only if no category at the promised level or
   below allows both its kind and one of its groups.
-- A redesign never gives a file of answers a new holder.
+- A redesign never gives anybody answers that they didn't already hold. A file of answers only gets a
+  new holder once no activity lists it and its answers are gone.
 
 ## What's only tested
 
@@ -194,14 +209,14 @@ Redesigns:
 classes of fields, combinations, categories and forms.
 
 - Reading the files. Each required part of the examples is left out in turn, and has to be refused.
-  So do an empty list that needs a name, a misspelled part, a name that's repeated and a funder's
-  level that isn't a level.
-- That names count as the same if they differ only in case, spacing or invisible characters. Control
-  characters, a blank Braille cell and the Turkish capitals of i and ı are known to get through.
+  So do an empty list that needs a name, an unknown part in any object, a name that's repeated and a
+  funder's level that isn't a level.
+- That names count as the same if they differ only in case, spacing, invisible characters or the dot
+  of an i, and teams and codes if they have the same letters and digits. The spellings are generated.
 - The wording of a refusal, and the exit codes.
-- That another project can add the library, and run the example above.
+- That another project can add the library, run the example above, and have a misspelled part refused.
 - That the report and the JSON say all that the review does. Both are read back and compared with it,
-  for generated studies. That includes when the report says that the funder set the level.
+  for generated studies. That includes the funder's level, and whether it set the study's.
 - That a study with no funder's level has nothing about a funder in its report or its JSON.
 - That each field of a combination comes from the nearest file, or on a tie the first in the study,
   by a shortest route.
@@ -211,18 +226,16 @@ classes of fields, combinations, categories and forms.
 - The rest of the rules for redesigns, on generated studies and against a plain model: that one
   is offered for the lowest level that the funder allows and that's possible without splitting a
   group or changing an activity's kind; that they differ and come nearest level first; that each
-  needs all of its changes; that a change does just what it says, except that groups and files of
-  answers go too once no activity has them; that a revised study is valid and keeps its groups whole
-  and its activities' kinds; and that a custodian holds only one file.
-- Speed. Finding redesigns can take time that grows with the square of a study's size, whichever
-  kind of change it needs. With a key file for each activity, 500 activities took 1 s, and 1,000
-  took 5 s and 20 MB. It can grow with the cube if one file has very many holders, and as many codes
-  or activities: 50 holders and codes took 0.04 s, 200 took 2 s, and 400 took 22 s. A study that has
-  every field of a combination takes one more search for each of those fields. With "birth and place"
-  split between each key and its answers, 500 activities took 5 s, and 1,000 took 21 s.
+  needs all of its changes; that every revised study is accepted when it's reviewed again; and that a
+  custodian holds only one file.
+- Speed. A questionnaire's length only adds time in proportion, unless its fields are linking or in
+  combinations. 20 sites with 10 surveys of 200 questions took 0.15 s, and 100 sites with 20 surveys
+  took 9 s. Finding redesigns can take time that grows with the square of a study's other sizes.
+  With a key file for each activity, 500 activities took 1 s, and 1,000 took 5 s and 20 MB. It can
+  grow with the cube if one file has very many holders, and as many codes or activities: 50 holders
+  and codes took 0.04 s, 200 took 2 s, and 400 took 22 s. A study that has every field of a
+  combination takes one more search for each of those fields. With "birth and place" split between
+  each key and its answers, 500 activities took 5 s, and 1,000 took 21 s.
 
 Nothing can check that a description is true. A file, a holder or a funder's level that isn't
 declared isn't seen, and nor is a combination that the tables leave out.
-
-Names that mix alphabets aren't refused. So "lab" with a Cyrillic "a" can be declared as another
-team, and a key that it holds isn't counted against the lab.

@@ -1,4 +1,6 @@
 # Reviews
+Each review describes the commit that it names. Bugs 1 to 3 and gaps 1, 6, 7 and 10 have since been
+mended, as has the curly apostrophe in gap 4.
 
 ## 2027-01-09, of commit 0526bad
 Two bugs. Every case here uses the example tables, unless it says otherwise.

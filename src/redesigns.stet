@@ -249,9 +249,10 @@ fn field_removals(name: Text, file: File, class: Set<Text>) -> List<Change> {
     .map(field => Change.remove_field(InFile { file: name, name: field }))
 }
 
-// Returns the candidates that the target can't be reached without. The drops always are needed, and
-// `left` is the study after those. Alike fields of one file are needed all together or not at all,
-// so the search has just one stand-in for them, and a long questionnaire doesn't slow it down.
+// Returns the candidates that the target can't be reached without. Every drop is one of them, so
+// the search runs on `left`, the study after the drops. A file's alike fields are needed all
+// together or not at all, so it has one stand-in for them, and a long questionnaire doesn't slow it
+// down.
 fn only_needed(tables: Tables, left: Study, candidates: [Change], target: Level) -> List<Change> {
   claim every change in result { candidates.has(change) }
   claim every change in candidates {
@@ -268,7 +269,11 @@ fn only_needed(tables: Tables, left: Study, candidates: [Change], target: Level)
   listed = Set.of(candidates).keys()
   last_first = listed.reversed().filter_map(change => as_tried(stand_ins, change))
   kept = Set.of(take_back(tables, short, Set.of(last_first).keys().reversed(), target))
-  listed.filter(change => kept.has(as_tried(stand_ins, change) else return true))
+  listed.filter(change => if as_tried(stand_ins, change) is some(tried) {
+    kept.has(tried)
+  } else {
+    true
+  })
 }
 
 // Gives each field the first one that's in the same classes, which does just the same to a level.

@@ -18,7 +18,7 @@ test "a group in two activities gets each form once" {
 test "a form that two triggers and two populations call for is listed once" {
   var study = samples.study()
   study.activities["mood diary"].kind = "records_review"
-  study.groups["pupils"].populations = worlds.some_names(["children", "impaired_adults"])
+  study.groups["pupils"].populations = Set.of(["children", "impaired_adults"])
   expect forms_of(study)[1].forms
     == ["parental permission", "representative's consent", "assent", "data authorization"]
 }
@@ -31,8 +31,8 @@ test "a group gets no form for an activity that it isn't in" {
 
 test "a group in an exempt activity gets the forms for the whole study's level" {
   var study = samples.study()
-  study.activities["mood diary"].groups = worlds.some_names(["pupils"])
-  study.activities["reading test"].groups = worlds.some_names(["undergraduates"])
+  study.activities["mood diary"].groups = Set.of(["pupils"])
+  study.activities["reading test"].groups = Set.of(["undergraduates"])
   expect forms_of(study)[0].forms == ["signed consent"]
 }
 

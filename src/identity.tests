@@ -23,7 +23,7 @@ test "part of a combination identifies nobody, even beside part of another" {
 
 test "two teams don't pool their parts of a combination" {
   var study = samples.spread_survey()
-  study.files["parcels"].holders = worlds.some_names(["courier"])
+  study.files["parcels"].holders = Set.of(["courier"])
   expect_deidentified(study)
 
   // Each team can now join the visits to two of the three fields.

@@ -29,7 +29,7 @@ test "each condition that isn't met is named" {
 
 test "an activity that fits several categories gets the lowest level, in any order" {
   var study = samples.study(), tables = samples.tables()
-  study.activities["mood diary"].groups = worlds.some_names(["undergraduates"])
+  study.activities["mood diary"].groups = Set.of(["undergraduates"])
   expect findings_of(study)[0].level == :limited
   study.files["diary entries"].fields.swap_remove("mental_health")
   expect findings_of(study)[0].level == :exempt

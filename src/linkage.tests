@@ -21,25 +21,21 @@ test "a file with names needs no join" {
 test "a team can't use a file that it doesn't hold" {
   var files = samples.study().files
   expect route_in(files, "statistics unit", "diary entries") is none
-  files["device log"].holders = worlds.some_names(["statistics unit"])
+  files["device log"].holders = Set.of(["statistics unit"])
   expect route_in(files, each("sleep lab", "statistics unit"), "diary entries") is none
 }
 
 test "an ordinary field that two files share doesn't join them" {
   var files = samples.study().files
   files["roster"].fields.add("age_band")
-  files["roster"].holders = worlds.some_names(["statistics unit"])
+  files["roster"].holders = Set.of(["statistics unit"])
   expect route_in(files, "statistics unit", "test results") is none
 }
 
 test "a long chain is followed, even if it's declared from the far end" {
   var files = Map<Text, File>()
   for at in reverse 0..=1000 {
-    files["f{at}"] = File {
-      fields: Set.of([if at == 0 { Text("name") } else { Text("opinions") }]),
-      codes: Set.of(["c{at}", "c{at + 1}"]),
-      holders: worlds.some_names(["lab"]),
-    }
+    files["f{at}"] = samples.lab_file(if at == 0 { "name" } else { "opinions" }, "c{at} c{at + 1}")
   }
 
   expect route_in(files, "lab", "f1000")?.size == 1000
@@ -70,11 +66,7 @@ test "of two files that are as near, the route is to the first, whichever key co
     ("toward first", "opinions", "b d"),
     ("answers", "opinions", "a b"),
   ] {
-    files[name] = File {
-      fields: Set.of([Text(field)]),
-      codes: Set.of(codes.words().map(code => Text(code))),
-      holders: worlds.some_names(["lab"]),
-    }
+    files[name] = samples.lab_file(field, codes)
   }
 
   links = trace_links(samples.tables().fields, files, :field("sex"))

@@ -31,9 +31,7 @@ test "each approach gives its own way to a lower level" {
 
 test "every team that can reach the names has to lose its way to them" {
   var study = samples.study()
-  for _, edit file in study.files {
-    file.holders = worlds.some_names(["sleep lab", "statistics unit"])
-  }
+  for _, edit file in study.files { file.holders = Set.of(["sleep lab", "statistics unit"]) }
 
   expect ways_to(:limited, study)[0] == "roster -sleep lab, roster -statistics unit"
 }
@@ -133,7 +131,7 @@ test "ordinary answers stay with the study's teams, even if moving them would do
   var study = samples.study()
   study.activities["mood diary"].kind = "records_review"
   study.files["diary entries"].fields.swap_remove("mental_health")
-  study.files["diary entries"].holders = worlds.some_names(["sleep lab"])
+  study.files["diary entries"].holders = Set.of(["sleep lab"])
 
   // The roster has answers now too, so the log is the only file that can go to a custodian.
   study.files["roster"].fields.add("age_band")
@@ -143,7 +141,7 @@ test "ordinary answers stay with the study's teams, even if moving them would do
 
 test "an activity is kept if a category could take just one of its three groups" {
   var study = samples.study()
-  study.groups["inmates"] = Group { populations: worlds.some_names(["prisoners"]) }
+  study.groups["inmates"] = Group { populations: Set.of(["prisoners"]) }
   study.activities["mood diary"].groups.add("inmates")
   expect ways_to(:exempt, study)[0] == "mood diary -pupils, mood diary -inmates, roster -sleep lab"
 }
@@ -160,7 +158,7 @@ test "a level has at most five redesigns, even if those meant for another level 
     ("surveys with deception", Level.exempt, "deception"),
     ("recorded surveys", Level.exempt, "recording"),
   ] {
-    tables.categories[name] = Category { ..surveys, level, features: Set.of([Text(feature)]) }
+    tables.categories[name] = Category { ..surveys, level, features: Set.of([feature]) }
   }
 
   expect suggest(tables, study).count(redesign => redesign.level is :exempt) == 5
@@ -238,7 +236,7 @@ test "alike fields are taken back where the last of them is listed, and each is 
     files: Set.of(["pupil list"]),
   }
 
-  study.groups["staff"] = Group { populations: worlds.some_names(["adults"]) }
+  study.groups["staff"] = Group { populations: Set.of(["adults"]) }
   [genome, link, video] = study.files["pupil list"].fields.map(name => Change.remove_field(InFile {
     file: "pupil list",
     name,
@@ -317,7 +315,7 @@ fn most_changes(need: Need, count: Int) -> Int {
         kind: "drug_trial",
       }
       :exclude_group => {
-        study.groups[name] = Group { populations: worlds.some_names(["prisoners"]) }
+        study.groups[name] = Group { populations: Set.of(["prisoners"]) }
         study.activities["reading test"].groups.add(name)
       }
       :remove_feature => {

@@ -366,7 +366,7 @@ test "the office sees a list of children that would need full review if it were 
 
 test "a list of adults would need limited review" {
   var study = samples.marks_study()
-  study.groups["pupils"].populations = worlds.some_names(["adults"])
+  study.groups["pupils"].populations = Set.of(["adults"])
   expect_exempt_with(
     study,
     "{pupil_list}\n  If an activity listed one of these, the study could need limited review.",
@@ -392,9 +392,9 @@ test "unlisted files, their holders and their identifying fields keep the study'
   var study = samples.marks_study()
   study.teams.add("school office")
   study.files["contacts"] = File {
-    fields: worlds.some_names(["phone", "device_id", "email"]),
+    fields: Set.of(["phone", "device_id", "email"]),
     codes: Set(),
-    holders: worlds.some_names(["school office", "lab"]),
+    holders: Set.of(["school office", "lab"]),
   }
 
   expect_exempt_with(study, """

@@ -31,30 +31,33 @@ pub fn marks_study() -> Study {
     """)
 }
 
-fn set_of(words: Str) -> Set<Text> { Set.of(words.words().map(word => Text(word))) }
+// A file that the lab alone holds. Its fields and its codes are separated by spaces.
+pub fn lab_file(fields: Str, codes: Str) -> File {
+  File {
+    fields: Set.of(words_in(fields)),
+    codes: Set.of(words_in(codes)),
+    holders: Set.of(["lab"]),
+  }
+}
 
-// A survey of adults that lists only "answers". Each file is given by its name, fields and codes,
-// and the lab alone holds it.
+fn words_in(text: Str) -> List<Text> { text.words().map(word => Text(word)) }
+
+// A survey of adults that lists only "answers". Each file is given by its name, and its fields and
+// codes as for `lab_file`.
 pub fn drug_survey(files: [(Str, Str, Str)]) -> Study {
   survey = Activity {
     kind: "survey",
-    groups: set_of("students"),
+    groups: Set.of(["students"]),
     features: Set(),
-    files: set_of("answers"),
+    files: Set.of(["answers"]),
   }
 
   Study {
     title: "Drug survey",
-    teams: set_of("lab courier"),
-    codes: set_of("pid"),
-    groups: Map.of_pairs([("students", Group { populations: set_of("adults") })]),
-    files: Map.of(
-      files,
-      ((name, fields, codes)) => (
-        Text(name),
-        File { fields: set_of(fields), codes: set_of(codes), holders: set_of("lab") },
-      ),
-    ),
+    teams: Set.of(["lab", "courier"]),
+    codes: Set.of(["pid"]),
+    groups: Map.of_pairs([("students", Group { populations: Set.of(["adults"]) })]),
+    files: Map.of(files, ((name, fields, codes)) => (Text(name), lab_file(fields, codes))),
     activities: Map.of_pairs([("survey", survey)]),
   }
 }
@@ -93,7 +96,7 @@ pub fn survey_and_trial(files: [(Str, Str, Str)], listed: Str) -> Study {
   both.activities["trial"] = Activity {
     ..both.activities["survey"],
     kind: "drug_trial",
-    files: set_of(listed),
+    files: Set.of(words_in(listed)),
   }
 
   both

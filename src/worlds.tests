@@ -16,8 +16,6 @@ pub data FileSketch {
   holders: (Team, Team, Team?),
 }
 
-pub fn some_names(names: [Str]) -> SomeNames { Set.of(names.map(name => Text(name))) }
-
 // The files are named f0, f1 and so on.
 pub fn files(sketches: [FileSketch]) -> Map<Text, File> {
   var files = Map<Text, File>()
@@ -29,7 +27,7 @@ pub fn files(sketches: [FileSketch]) -> Map<Text, File> {
           + sketch.indirect.first_items(3).map(field => "{field}")
       ),
       codes: Set.of(sketch.codes.first_items(2).map(code => "{code}")),
-      holders: some_names([first.name, second.name, (third else first).name]),
+      holders: Set.of([first.name, second.name, (third else first).name]),
     }
   }
 
@@ -64,9 +62,7 @@ pub fn study(sketch: StudySketch, tables: Tables) -> Study {
   for at, activity in [sketch.first] + sketch.others.first_items(2) {
     members = [activity.groups.0] + activity.groups.1.first_items(3)
     for group in members {
-      groups[group.name] = Group {
-        populations: some_names([group.population, group.other_population]),
-      }
+      groups[group.name] = Group { populations: Set.of([group.population, group.other_population]) }
     }
 
     var own_files = Set<Text>()
@@ -78,7 +74,7 @@ pub fn study(sketch: StudySketch, tables: Tables) -> Study {
 
     activities["a{at}"] = Activity {
       kind: activity.kind.name,
-      groups: some_names(members.map(group => group.name)),
+      groups: Set.of(members.map(group => group.name)),
       features: Set.of(activity.features.first_items(2).map(feature => "{feature}")),
       files: own_files,
     }
@@ -265,9 +261,9 @@ pub fn world_with_lists(sketch: WorldSketch) -> (Tables, Study) {
 
   for _, edit group in records.groups { group.populations = Set.of([group.populations.keys()[0]]) }
   records.files["list"] = File {
-    fields: each(Set.of([Text("phone")]), Set.of([Text("school"), Text("birth_date")])),
+    fields: each(Set.of(["phone"]), Set.of(["school", "birth_date"])),
     codes: Set(),
-    holders: some_names(["clinic"]),
+    holders: Set.of(["clinic"]),
   }
 
   (chosen, records)

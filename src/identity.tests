@@ -1,17 +1,17 @@
 import ./model
 import ./review
-import ./samples
+import ./samples { review_of }
 import ./study { Study }
 import ./worlds { CombinationSketch, WorldSketch }
 
 fn expect_deidentified(study: Study) {
-  found = review.review(samples.tables(), study)
+  found = review_of(study)
   expect found.level == :exempt and found.activities[0].exposure == :deidentified
   expect found.connections.is_empty()
 }
 
 test "a combination counts as names do, in one file or spread over several" {
-  found = review.review(samples.tables(), each(samples.one_file_survey(), samples.spread_survey()))
+  found = review_of(each(samples.one_file_survey(), samples.spread_survey()))
   expect found.level == :limited and found.activities[0].exposure == :sensitive_identifiable
   expect found.consent[0].forms == ["signed consent", "data authorization"]
 }
@@ -51,7 +51,7 @@ test "a combination's fields can lie in different directions" {
     ("parcels", "device_id postcode", ""),
   ])
 
-  expect review.review(samples.tables(), study).level == :limited
+  expect review_of(study).level == :limited
 }
 
 test "who can identify what agrees with merging each team's files" (sketch: WorldSketch) {

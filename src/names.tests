@@ -1,6 +1,6 @@
 import ./changes { InFile }
 import ./review
-import ./samples
+import ./samples { review_of }
 import ./study { Study, StudyError }
 import ./tables { Tables }
 
@@ -165,9 +165,7 @@ test "a revised study is accepted, however alike its custodians' files are" (
   ]
   var study = samples.drug_survey([("answers", "drug_use", "pid"), ("key", "name", "pid")])
   for key in keys { study.files[key] = study.files["key"] }
-  redesigns = review.review(samples.tables(), study).redesigns
+  redesigns = review_of(study).redesigns
   expect redesigns[0].study.teams.size == study.teams.size + 4
-  for redesign in redesigns {
-    expect review.review(samples.tables(), redesign.study).level == redesign.level
-  }
+  for redesign in redesigns { expect review_of(redesign.study).level == redesign.level }
 }

@@ -6,7 +6,7 @@ import ./forms { GroupForms }
 import ./identity { Combination, Source }
 import ./levels { CategoryTest }
 import ./model
-import ./samples
+import ./samples { report_of, review_of }
 import ./study { Activity, File }
 import ./tables { Exposure, Level, Tables }
 import ./worlds { WorldSketch }
@@ -239,7 +239,7 @@ test "a control character in any name is shown as U+FFFD" {
   odd = name + each(`\n`, `\r`, `\u001b`) + "x"
   tables = json.decode_strict<Tables>(samples.tables_json.replace(name, odd))
   study = json.decode_strict<Study>(samples.study_json.replace(name, odd))
-  plain = text(review.review(samples.tables(), samples.study()))
+  plain = report_of(samples.study())
   expect text(review.review(tables, study)) == plain.replace(name, "{name}\u{FFFD}x")
 }
 
@@ -248,18 +248,18 @@ test "a control character in a combination is shown as U+FFFD" {
   study_json = json.encode(samples.spread_survey())
   tables = json.decode_strict<Tables>(samples.tables_json.replace(name, name + `\nx`))
   study = json.decode_strict<Study>(study_json.replace(name, name + `\nx`))
-  plain = text(review.review(samples.tables(), samples.spread_survey()))
+  plain = report_of(samples.spread_survey())
   expect text(review.review(tables, study)) == plain.replace(name, "{name}\u{FFFD}x")
 }
 
-// Expects a study that needs limited review, with just this between that and the activities.
-fn expect_limited_with(study: Study, lines: Str) {
-  expect text(review.review(samples.tables(), study)).cut_text("\n\nActivities\n").0
-    == "Study: Drug survey\nRecommended review: limited\n\n{lines}"
+// Expects the study's report to have this level, and just these sections before the activities.
+fn expect_opening(study: Study, level: Level, sections: Str) {
+  expect report_of(study).cut_text("\n\nActivities\n").0
+    == "Study: {study.title}\nRecommended review: {level}\n\n{sections}"
 }
 
 test "a combination in one file is shown field by field" {
-  expect_limited_with(samples.one_file_survey(), """
+  expect_opening(samples.one_file_survey(), :limited, """
     Who can connect data to names
       lab can identify "answers"
         sensitive fields: drug_use
@@ -271,7 +271,7 @@ test "a combination in one file is shown field by field" {
 }
 
 test "a combination that's spread over files is shown with the route to each" {
-  expect_limited_with(samples.spread_survey(), """
+  expect_opening(samples.spread_survey(), :limited, """
     Who can connect data to names
       lab can identify "answers"
         sensitive fields: drug_use
@@ -286,7 +286,7 @@ test "a combination that's spread over files is shown with the route to each" {
 }
 
 test "names are shown in place of a combination, even a nearer one" {
-  expect_limited_with(samples.survey_with_roster(), """
+  expect_opening(samples.survey_with_roster(), :limited, """
     Who can connect data to names
       lab can identify "answers"
         sensitive fields: drug_use
@@ -302,8 +302,8 @@ test "names are shown in place of a combination, even a nearer one" {
 test "a researcher isn't told that nothing would help, when leaving out prisoners would" {
   var study = samples.study()
   for _, edit group in study.groups { group.populations.add("prisoners") }
-  expect review.review(samples.tables(), samples.study()).redesigns.last()?.level == :exempt
-  expect not text(review.review(samples.tables(), study)).contains("None would.")
+  expect review_of(samples.study()).redesigns.last()?.level == :exempt
+  expect not report_of(study).contains("None would.")
 }
 
 test "a report with no redesigns names each other change that would do" (sketch: WorldSketch) {
@@ -334,32 +334,20 @@ fn is_lower(tables: Tables, study: Study, activity: Activity, level: Level) -> B
   Int(model.lowest_activity_level(tables, study, activity)) < Int(level)
 }
 
-const pupil_list = """
+const no_connections = "Who can connect data to names\n  No one team can.\n\n"
+const only_pupil_list = no_connections + """
   Names that no activity lists
     "pupil list", held by lab
       identified by: name, student_number
   """
 const could_need_full = "\n  If an activity listed one of these, the study could need full review."
 
-// Expects an exempt study, with just this between the connections and the activities.
-fn expect_exempt_with(study: Study, names_section: Str) {
-  expect text(review.review(samples.tables(), study)).cut_text("\n\nActivities\n").0 == """
-    Study: Marks
-    Recommended review: exempt
-
-    Who can connect data to names
-      No one team can.
-
-    {names_section}
-    """
-}
-
 test "the office sees a list of children that would need full review if it were listed" {
   var study = samples.marks_study()
-  expect_exempt_with(study, pupil_list + could_need_full)
+  expect_opening(study, :exempt, only_pupil_list + could_need_full)
 
   study.activities["marks review"].files.add("pupil list")
-  printed = text(review.review(samples.tables(), study))
+  printed = report_of(study)
   expect printed.contains("Recommended review: full\n")
   expect not printed.contains("Names that") and not printed.contains("If an activity")
 }
@@ -367,17 +355,18 @@ test "the office sees a list of children that would need full review if it were 
 test "a list of adults would need limited review" {
   var study = samples.marks_study()
   study.groups["pupils"].populations = Set.of(["adults"])
-  expect_exempt_with(
+  expect_opening(
     study,
-    "{pupil_list}\n  If an activity listed one of these, the study could need limited review.",
+    :exempt,
+    "{only_pupil_list}\n  If an activity listed one of these, the study could need limited review.",
   )
 }
 
 test "the level if listed is given only if it's higher, and any activity can raise it" {
   var study = samples.marks_study()
   study.activities["marks review"].kind = "classroom_test"
-  expect_exempt_with(study, pupil_list)
-  expect review.review(samples.tables(), study).level_if_listed == :exempt
+  expect_opening(study, :exempt, only_pupil_list)
+  expect review_of(study).level_if_listed == :exempt
 
   study.activities["second review"] = Activity {
     ..study.activities["marks review"],
@@ -385,7 +374,7 @@ test "the level if listed is given only if it's higher, and any activity can rai
     files: Set(),
   }
 
-  expect_exempt_with(study, pupil_list + could_need_full)
+  expect_opening(study, :exempt, only_pupil_list + could_need_full)
 }
 
 test "unlisted files, their holders and their identifying fields keep the study's order" {
@@ -397,29 +386,37 @@ test "unlisted files, their holders and their identifying fields keep the study'
     holders: Set.of(["school office", "lab"]),
   }
 
-  expect_exempt_with(study, """
-    Names that no activity lists
-      "pupil list", held by lab
-        identified by: name, student_number
-      "contacts", held by school office, lab
-        identified by: phone, email
-      If an activity listed one of these, the study could need full review.
-    """)
+  expect_opening(
+    study,
+    :exempt,
+    no_connections + """
+      Names that no activity lists
+        "pupil list", held by lab
+          identified by: name, student_number
+        "contacts", held by school office, lab
+          identified by: phone, email
+        If an activity listed one of these, the study could need full review.
+      """,
+  )
 }
 
 test "a list with a whole combination is a file of names, identified by just that combination" {
   var study = samples.marks_study()
   study.files["pupil list"].fields = Set.of(["postcode", "school", "birth_date"])
-  expect_exempt_with(study, """
-    Names that no activity lists
-      "pupil list", held by lab
-        identified by: school, birth_date
-      If an activity listed one of these, the study could need full review.
-    """)
+  expect_opening(
+    study,
+    :exempt,
+    no_connections + """
+      Names that no activity lists
+        "pupil list", held by lab
+          identified by: school, birth_date
+        If an activity listed one of these, the study could need full review.
+      """,
+  )
 }
 
 fn report_for(study: Study, funder_level: Level?) -> Text {
-  text(review.review(samples.tables(), Study { ..study, funder_level }))
+  report_of(Study { ..study, funder_level })
 }
 
 test "an exempt survey whose funder asks for limited review needs signed consent" {
@@ -509,6 +506,5 @@ test "the level if listed is given only if it's higher than the funder's" {
   expect section(printed, "Names that no activity lists")
     == [Entry { line: `"pupil list", held by lab`, details: ["identified by: name"] }]
   expect printed.ends_with("\nConsent forms\n  pupils: parental permission, assent\n")
-  expect review.review(samples.tables(), Study { ..study, funder_level: :full }).level_if_listed
-    == :full
+  expect review_of(Study { ..study, funder_level: :full }).level_if_listed == :full
 }

@@ -1,11 +1,11 @@
 import ./model
 import ./names { NameError }
-import ./samples
+import ./samples { review_of }
 import ./study { StudyError }
 import ./worlds { WorldSketch }
 
 test "a review says who can connect which answers to names, and how" {
-  found = review(samples.tables(), samples.study())
+  found = review_of(samples.study())
   expect found.level == :full
   expect found.connections == [
     Connection {
@@ -24,7 +24,7 @@ test "a review says who can connect which answers to names, and how" {
 test "a field that is both sensitive and identifying needs no join" {
   var study = samples.study()
   study.files["test results"].fields.add("genome")
-  expect review(samples.tables(), study).connections[1] == Connection {
+  expect review_of(study).connections[1] == Connection {
     team: "statistics unit",
     file: "test results",
     sensitive_fields: ["genome"],
@@ -34,7 +34,7 @@ test "a field that is both sensitive and identifying needs no join" {
 }
 
 test "the first combination is given, with each field from the first of the nearest files" {
-  found = review(samples.tables(), samples.survey_with_enrolment())
+  found = review_of(samples.survey_with_enrolment())
   expect found.level == :limited and found.connections.size == 1
   expect found.connections[0].combination is some(shown)
     and shown.name == "birth and place"
@@ -45,9 +45,9 @@ test "the first combination is given, with each field from the first of the near
 test "an earlier combination is given even if a later one is nearer" {
   var study = samples.spread_survey()
   study.files["answers"].fields.extend(["school", "birth_date"])
-  expect review(samples.tables(), study).connections[0].combination?.name == "birth and place"
+  expect review_of(study).connections[0].combination?.name == "birth and place"
   study.files["parcels"].fields.swap_remove("postcode")
-  expect review(samples.tables(), study).connections[0].combination?.name == "school year"
+  expect review_of(study).connections[0].combination?.name == "school year"
 }
 
 test "a funder can raise a study's level and its forms, but not lower them" {
@@ -60,7 +60,7 @@ test "a funder can raise a study's level and its forms, but not lower them" {
     ("drug_use name", Level.full, Level.full, "signed consent, data authorization"),
   ] {
     study = Study { ..samples.drug_survey([("answers", fields, "")]), funder_level: asked }
-    found = review(samples.tables(), study)
+    found = review_of(study)
     expect found.level == level and found.level_if_listed == level and found.funder_level == asked
     expect found.consent[0].forms.join(", ") == forms
   }

@@ -1,5 +1,8 @@
-// The example files and some smaller studies, for the tests of every module.
+// The example files, some smaller studies, and the ways to review one, for the tests of every
+// module.
 import json
+import ./report
+import ./review { Review }
 import ./study { Activity, File, Group, Study }
 import ./tables { Tables }
 
@@ -9,6 +12,11 @@ pub const study_json: Str = embed "../examples/study.json"
 pub fn tables() -> Tables { json.decode_strict<Tables>(tables_json) }
 
 pub fn study() -> Study { json.decode_strict<Study>(study_json) }
+
+// Reviews a study by the example tables.
+pub fn review_of(described: Study) -> Review { review.review(tables(), described) }
+
+pub fn report_of(described: Study) -> Text { report.text(review_of(described)) }
 
 // A review of children's marks. The lab also has a list of the children, which no activity lists.
 pub fn marks_study() -> Study {

@@ -1,5 +1,4 @@
-import ./review
-import ./samples
+import ./samples { review_of }
 
 // Returns why the example study is refused once `from` has been replaced by `to`.
 fn refusal(from: Str, to: Str) -> Text {
@@ -53,7 +52,7 @@ fn with_roster_team(first: Str, second: Text) -> Study {
 }
 
 fn outcome(study: Study) -> Text {
-  review.review(samples.tables(), study).level.name catch e { "{e}" }
+  review_of(study).level.name catch e { "{e}" }
 }
 
 test "the key can't be cut off from the answers by another spelling of its code" {
@@ -103,7 +102,7 @@ test "punctuation tells two keys apart, and each can have its own custodian" {
     ("HIV-", "name", "pid"),
   ])
   expect outcome(study) == "limited"
-  revised = review.review(samples.tables(), study).redesigns[0].study
+  revised = review_of(study).redesigns[0].study
   expect revised.files["HIV+"].holders.keys() == ["a new custodian of HIV+"]
   expect revised.files["HIV-"].holders.keys() == ["a new custodian of HIV- (2)"]
   expect outcome(revised) == "exempt"

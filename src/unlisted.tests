@@ -1,12 +1,12 @@
 import ./model
 import ./review
-import ./samples
+import ./samples { review_of }
 import ./study { StudyError }
 import ./worlds { WorldSketch }
 
 test "a list of names is shown until an activity lists it" {
   var study = samples.marks_study()
-  found = review.review(samples.tables(), study)
+  found = review_of(study)
   expect found.level == :exempt
   expect found.unlisted_names == [
     UnlistedFile {
@@ -17,12 +17,12 @@ test "a list of names is shown until an activity lists it" {
   ]
 
   study.activities["marks review"].files.add("pupil list")
-  listed = review.review(samples.tables(), study)
+  listed = review_of(study)
   expect listed.level == :full and listed.unlisted_names.is_empty()
 }
 
 test "a file with two whole combinations has each of their fields once, in its own order" {
-  expect review.review(samples.tables(), samples.survey_with_enrolment()).unlisted_names == [
+  expect review_of(samples.survey_with_enrolment()).unlisted_names == [
     UnlistedFile {
       file: "enrolment",
       holders: ["lab"],
@@ -38,7 +38,7 @@ test "a combination that's only whole across several unlisted files isn't shown"
     ("enrolment", "school", "pid"),
   ])
 
-  found = review.review(samples.tables(), study)
+  found = review_of(study)
   expect found.unlisted_names.is_empty() and found.level_if_listed == :exempt
 }
 
@@ -86,5 +86,5 @@ test "no way of listing the files gives more than the level if listed" (
 test "a file of names that has sensitive answers too can't go unlisted" {
   var study = samples.marks_study()
   study.files["pupil list"].fields.add(each("genome", "income"))
-  expect review.review(samples.tables(), study) fails StudyError.unreviewed_file("pupil list")
+  expect review_of(study) fails StudyError.unreviewed_file("pupil list")
 }

@@ -1,6 +1,5 @@
 import ./changes { InFile }
-import ./review
-import ./samples { review_of }
+import ./samples { outcome, review_of }
 import ./study { Study, StudyError }
 import ./tables { Tables }
 
@@ -89,17 +88,26 @@ fn declare(kind: Kind, name: Text, edit tables: Tables, edit study: Study) {
   }
 }
 
-// Reviews the example study with these names added to it or to its tables.
-fn level_with(added: [(Kind, Text)]) -> Text {
+// The outcome of the example study, with these names added to it or to its tables.
+fn outcome_with_names(kind: Kind, added: [Text]) -> Text {
   var tables = samples.tables(), study = samples.study()
-  for (kind, name) in added { declare(kind, name, edit tables, edit study) }
-  review.review(tables, study).level.name
+  for name in added { declare(kind, name, edit tables, edit study) }
+  outcome(study, tables)
+}
+
+fn refused_as_twins(kind: Kind, first: Str, second: Str) -> Text {
+  "\"{first}\" and \"{second}\" look like the same {kind.noun}, so spell it one way"
+}
+
+fn refused_as_field(code: Str) -> Text {
+  "code \"{code}\" is a field in the tables, so list it as a field"
 }
 
 test "two names that read the same are refused, whatever they name" (way: Disguise) {
   kind = each(Kind.all)
   twin = disguised(kind, "école du soir", way)
-  expect level_with([(kind, "école du soir"), (kind, twin)]) fails NameError.look_alike(..)
+  expect outcome_with_names(kind, ["école du soir", twin])
+    == refused_as_twins(kind, "école du soir", twin)
 }
 
 test "names that read differently are accepted, however they're spelled" (
@@ -107,18 +115,14 @@ test "names that read differently are accepted, however they're spelled" (
   way: Disguise,
 ) {
   other = each("ecole du soir", "école du soïr", "école du soir 2", "du soir école")
-  expect level_with([(kind, "école du soir"), (kind, disguised(kind, other, way))]) == "full"
+  expect outcome_with_names(kind, ["école du soir", disguised(kind, other, way)]) == "full"
 }
 
 test "spaces and punctuation tell names apart, unless they're of teams or codes" {
   kind = each(Kind.all)
   other = each("écoledu soir", "école-du-soir", "école du soir+")
-  pair: List<(Kind, Text)> = [(kind, "école du soir"), (kind, other)]
-  if kind is :team | :code {
-    expect level_with(pair) fails NameError.look_alike(..)
-  } else {
-    expect level_with(pair) == "full"
-  }
+  expect outcome_with_names(kind, ["école du soir", other])
+    == if kind is :team | :code { refused_as_twins(kind, "école du soir", other) } else { "full" }
 }
 
 test "an accent counts on a letter of a team or a code, and nowhere else" {
@@ -139,12 +143,13 @@ test "a name with nothing to see is blank, as is a team or a code with no letter
   way: Disguise,
 ) {
   kind = each(Kind.all)
-  expect level_with([(kind, disguised(kind, "", way))]) fails NameError.blank(_)
+  expect outcome_with_names(kind, [disguised(kind, "", way)])
+    == "the name of one {kind.noun} is blank"
 }
 
 test "a code can't read like a field" (way: Disguise) {
-  field = each("email", "student_number", "student number", "deviceid")
-  expect level_with([(Kind.code, disguised(:code, field, way))]) fails StudyError.code_is_a_field(_)
+  code = disguised(:code, each("email", "student_number", "student number", "deviceid"), way)
+  expect outcome_with_names(:code, [code]) == refused_as_field(code)
 }
 
 test "a custodian never reads like one of the study's teams" (way: Disguise) {

@@ -1,6 +1,6 @@
 import ./model
 import ./names { NameError }
-import ./samples { review_of }
+import ./samples { outcome, review_of }
 import ./study { StudyError }
 import ./worlds { WorldSketch }
 
@@ -221,7 +221,7 @@ test "a slip anywhere in a study is refused, and the message says where" (
   (tables, valid) = worlds.world(sketch)
   var study = valid
   expected = make(slip, edit study, place) else return
-  expect (review(tables, study).level.name catch e { "{e}" }) == expected
+  expect outcome(study, tables) == expected
 }
 
 test "a review loses nothing as JSON" (sketch: WorldSketch) {

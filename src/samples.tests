@@ -1,6 +1,7 @@
 // The example files, some smaller studies, and the ways to review one, for the tests of every
 // module.
 import json
+import ./reading
 import ./report
 import ./review { Review }
 import ./study { Activity, File, Group, Study }
@@ -17,6 +18,24 @@ pub fn study() -> Study { json.decode_strict<Study>(study_json) }
 pub fn review_of(described: Study) -> Review { review.review(tables(), described) }
 
 pub fn report_of(described: Study) -> Text { report.text(review_of(described)) }
+
+// Gives the study's level if it's accepted, and otherwise the reason that it's refused.
+pub fn outcome(described: Study, rules: Tables = tables()) -> Text {
+  review.review(rules, described).level.name catch e { "{e}" }
+}
+
+pub type Example = tables_file | study_file
+
+// The outcome of reading and reviewing the examples, once `from` has been replaced by `to` in one
+// of them. It's "full" if the edit changes nothing that matters.
+pub fn outcome_of_edit(example: Example, from: Str, to: Str) -> Text {
+  (tables_source, study_source) = match example {
+    :tables_file => (tables_json.replace(from, to), Text(study_json))
+    :study_file => (Text(tables_json), study_json.replace(from, to))
+  }
+
+  outcome(reading.read_study(study_source), reading.read_tables(tables_source)) catch e { "{e}" }
+}
 
 // A review of children's marks. The lab also has a list of the children, which no activity lists.
 pub fn marks_study() -> Study {

@@ -1,38 +1,33 @@
-import ./samples { review_of }
-
-// Returns why the example study is refused once `from` has been replaced by `to`.
-fn refusal(from: Str, to: Str) -> Text {
-  source = samples.study_json.replace(from, to)
-  json.decode_strict<Study>(source).check(samples.tables()) catch e { return "{e}" }
-  "accepted"
-}
+import ./samples { outcome, outcome_of_edit, review_of }
 
 test "the example study is accepted" { samples.study().check(samples.tables()) }
 
 test "a name that the tables don't have is refused" {
-  expect refusal(`"email"`, `"e-mail"`) == `file "roster": "e-mail" isn't a declared field`
-  expect refusal(`"children"`, `"kids"`) == `group "pupils": "kids" isn't a declared population`
-  expect refusal(`"survey"`, `"poll"`)
+  expect outcome_of_edit(:study_file, `"email"`, `"e-mail"`)
+    == `file "roster": "e-mail" isn't a declared field`
+  expect outcome_of_edit(:study_file, `"children"`, `"kids"`)
+    == `group "pupils": "kids" isn't a declared population`
+  expect outcome_of_edit(:study_file, `"survey"`, `"poll"`)
     == `activity "mood diary": "poll" isn't a declared kind of activity`
-  expect refusal(`"features": []`, `"features": ["lying"]`)
+  expect outcome_of_edit(:study_file, `"features": []`, `"features": ["lying"]`)
     == `activity "mood diary": "lying" isn't a declared feature`
 }
 
 test "a name that the study doesn't declare is refused" {
-  expect refusal(`"codes": []`, `"codes": ["pid"]`)
+  expect outcome_of_edit(:study_file, `"codes": []`, `"codes": ["pid"]`)
     == `file "diary entries": "pid" isn't a declared code`
-  expect refusal(`["sleep lab"]`, `["Sleep lab"]`)
+  expect outcome_of_edit(:study_file, `["sleep lab"]`, `["Sleep lab"]`)
     == `file "roster": "Sleep lab" isn't a declared team`
-  expect refusal(`["pupils"]`, `["class"]`)
+  expect outcome_of_edit(:study_file, `["pupils"]`, `["class"]`)
     == `activity "reading test": "class" isn't a declared group`
-  expect refusal(`["diary entries"]`, `["diary"]`)
+  expect outcome_of_edit(:study_file, `["diary entries"]`, `["diary"]`)
     == `activity "mood diary": "diary" isn't a declared file`
 }
 
 test "a team or a code can't be split in two by its spelling" {
-  expect refusal(`"teams": [`, `"teams": ["Sleep Lab", `)
+  expect outcome_of_edit(:study_file, `"teams": [`, `"teams": ["Sleep Lab", `)
     == `"Sleep Lab" and "sleep lab" look like the same team, so spell it one way`
-  expect refusal(`"participant_id"`, `"pid", "PID"`)
+  expect outcome_of_edit(:study_file, `"participant_id"`, `"pid", "PID"`)
     == `"pid" and "PID" look like the same code, so spell it one way`
 }
 
@@ -49,10 +44,6 @@ fn with_roster_team(first: Str, second: Text) -> Study {
   study.teams.add(second)
   study.files["roster"].holders = Set.of([second])
   study
-}
-
-fn outcome(study: Study) -> Text {
-  review_of(study).level.name catch e { "{e}" }
 }
 
 test "the key can't be cut off from the answers by another spelling of its code" {
@@ -109,30 +100,32 @@ test "punctuation tells two keys apart, and each can have its own custodian" {
 }
 
 test "an identifying field can't pass as a code" {
-  expect refusal("participant_id", "Email")
+  expect outcome_of_edit(:study_file, "participant_id", "Email")
     == `code "Email" is a field in the tables, so list it as a field`
 }
 
 test "an indirect field isn't an answer, so a file of them needn't be in an activity" {
-  expect refusal(`"name", "email"`, `"birth_date", "postcode", "sex"`) == "accepted"
+  expect outcome_of_edit(:study_file, `"name", "email"`, `"birth_date", "postcode", "sex"`)
+    == "full"
 }
 
 test "every group and every answer has to belong to an activity" {
-  expect refusal(`["undergraduates", "pupils"]`, `["pupils"]`)
+  expect outcome_of_edit(:study_file, `["undergraduates", "pupils"]`, `["pupils"]`)
     == `group "undergraduates" takes part in no activity`
-  expect refusal(`["diary entries"]`, `[]`)
+  expect outcome_of_edit(:study_file, `["diary entries"]`, `[]`)
     == `file "diary entries" has answers, but no activity lists it`
-  expect refusal(`["test results"]`, `[]`)
+  expect outcome_of_edit(:study_file, `["test results"]`, `[]`)
     == `file "test results" has answers, but no activity lists it`
-  expect refusal(`"email"`, `"genome"`) == `file "roster" has answers, but no activity lists it`
+  expect outcome_of_edit(:study_file, `"email"`, `"genome"`)
+    == `file "roster" has answers, but no activity lists it`
 }
 
 test "nothing can be left out" {
   expect Study { ..samples.study(), activities: Map() }.check(
     samples.tables()
   ) fails StudyError.no_activities
-  expect refusal(`"features": [],`, "").contains("features")
+  expect outcome_of_edit(:study_file, `"features": [],`, "").contains("features")
   for list in [`["sleep lab"]`, `["pupils"]`, `["adults"]`] {
-    expect refusal(list, "[]").contains("needs at least one name")
+    expect outcome_of_edit(:study_file, list, "[]").contains("needs at least one name")
   }
 }

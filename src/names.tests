@@ -1,7 +1,124 @@
+// Tests which names count as blank or as twins, in the tables and in a study. The examples come
+// first, and then generated spellings.
+import json
 import ./changes { InFile }
-import ./samples { outcome, review_of }
-import ./study { Study, StudyError }
+import ./samples { outcome, outcome_of_edit, review_of }
+import ./study { Study }
 import ./tables { Tables }
+
+fn refused_as_twins(kind: Kind, first: Str, second: Str) -> Text {
+  "\"{first}\" and \"{second}\" look like the same {kind.noun}, so spell it one way"
+}
+
+fn refused_as_field(code: Str) -> Text {
+  "code \"{code}\" is a field in the tables, so list it as a field"
+}
+
+test "a name in the tables can't be blank, or have two spellings" {
+  expect outcome_of_edit(:tables_file, `"debriefing"`, `" "`) == "the name of one form is blank"
+  expect outcome_of_edit(:tables_file, `"debriefing"`, `"Assent "`)
+    == `"assent" and "Assent " look like the same form, so spell it one way`
+  expect outcome_of_edit(:tables_file, `"age_band"`, `"Email"`)
+    == `"email" and "Email" look like the same field, so spell it one way`
+  expect outcome_of_edit(:tables_file, `"debriefing"`, `"assent"`).contains("appears twice")
+}
+
+test "punctuation tells two questions apart" {
+  expect outcome_of_edit(:tables_file, `"age_band"`, `"age_band", "q1_1", "q11"`) == "full"
+}
+
+test "a combination's name can't be blank, or have two spellings" {
+  last = `["school", "birth_date"]`
+  expect outcome_of_edit(:tables_file, last, last + `, " ": ["sex", "school"]`)
+    == "the name of one combination is blank"
+  expect outcome_of_edit(:tables_file, last, last + `, "School Year": ["sex", "school"]`)
+    == `"school year" and "School Year" look like the same combination, so spell it one way`
+  expect outcome_of_edit(:tables_file, last, last + `, "school year": ["sex", "school"]`)
+    .contains("appears twice")
+}
+
+test "an indirect field follows the rules for a field's name" {
+  expect outcome_of_edit(:tables_file, `"sex"`, `" "`) == "the name of one field is blank"
+  expect outcome_of_edit(:tables_file, `"sex"`, `"Email"`)
+    == `"email" and "Email" look like the same field, so spell it one way`
+}
+
+test "a team or a code can't be split in two by its spelling" {
+  expect outcome_of_edit(:study_file, `"teams": [`, `"teams": ["Sleep Lab", `)
+    == `"Sleep Lab" and "sleep lab" look like the same team, so spell it one way`
+  expect outcome_of_edit(:study_file, `"participant_id"`, `"pid", "PID"`)
+    == `"pid" and "PID" look like the same code, so spell it one way`
+}
+
+test "a pasted no-break space can't split the team that holds both the key and the answers" {
+  var study = samples.study()
+  study.teams.add("sleep\u{A0}lab")
+  study.files["roster"].holders = Set.of(["sleep\u{A0}lab"])
+  expect study.check(samples.tables()) fails NameError.look_alike(..)
+}
+
+// Renames the sleep lab to `first`, and gives the roster to another team.
+fn with_roster_team(first: Str, second: Text) -> Study {
+  var study = json.decode_strict<Study>(samples.study_json.replace("sleep lab", first))
+  study.teams.add(second)
+  study.files["roster"].holders = Set.of([second])
+  study
+}
+
+test "the key can't be cut off from the answers by another spelling of its code" {
+  code: Text = each("participant id", "ParticipantID", "participant_id\u{7F}")
+  var study = samples.study()
+  study.codes.add(code)
+  study.files["roster"].codes = Set.of([code])
+  expect outcome(study) == refused_as_twins(:code, "participant_id", code)
+}
+
+test "the key can't be cut off from the answers by another spelling of its team" {
+  (first, second) = each(
+    ("sleep lab", "sleep-lab"),
+    ("sleep lab", "sleep lab\u{1}"),
+    ("sleep lab", "sleep lab\u{2800}"),
+    ("I\u{15F}\u{131}k lab", "I\u{15E}IK LAB"),
+    ("St Mary's", "St Mary\u{2019}s"),
+  )
+  expect outcome(with_roster_team(first, second)) == refused_as_twins(:team, first, second)
+}
+
+test "a team needs a letter or a digit, and one more digit makes it another team" {
+  expect outcome(with_roster_team("sleep lab", each("\u{2800}", "\u{1}", "--")))
+    == "the name of one team is blank"
+  expect outcome(with_roster_team("sleep lab", "sleep lab 2")) == "limited"
+}
+
+fn survey_with_code(code: Str) -> Study {
+  json.decode_strict<Study>(
+    json.encode(samples.drug_survey([("answers", "drug_use", "pid")])).replace("pid", code)
+  )
+}
+
+test "a field can't pass as a code by its punctuation" {
+  code = each("student number", "e-mail")
+  expect outcome(survey_with_code(code)) == refused_as_field(code)
+  expect outcome(survey_with_code("student code")) == "exempt"
+}
+
+test "punctuation tells two keys apart, and each can have its own custodian" {
+  study = samples.drug_survey([
+    ("answers", "drug_use", "pid"),
+    ("HIV+", "name", "pid"),
+    ("HIV-", "name", "pid"),
+  ])
+  expect outcome(study) == "limited"
+  revised = review_of(study).redesigns[0].study
+  expect revised.files["HIV+"].holders.keys() == ["a new custodian of HIV+"]
+  expect revised.files["HIV-"].holders.keys() == ["a new custodian of HIV- (2)"]
+  expect outcome(revised) == "exempt"
+}
+
+test "an identifying field can't pass as a code" {
+  expect outcome_of_edit(:study_file, "participant_id", "Email")
+    == `code "Email" is a field in the tables, so list it as a field`
+}
 
 // Ways to spell a name that a reader would take for the same name. Each number picks a character.
 data Disguise {
@@ -93,14 +210,6 @@ fn outcome_with_names(kind: Kind, added: [Text]) -> Text {
   var tables = samples.tables(), study = samples.study()
   for name in added { declare(kind, name, edit tables, edit study) }
   outcome(study, tables)
-}
-
-fn refused_as_twins(kind: Kind, first: Str, second: Str) -> Text {
-  "\"{first}\" and \"{second}\" look like the same {kind.noun}, so spell it one way"
-}
-
-fn refused_as_field(code: Str) -> Text {
-  "code \"{code}\" is a field in the tables, so list it as a field"
 }
 
 test "two names that read the same are refused, whatever they name" (way: Disguise) {

@@ -1,3 +1,4 @@
+// The tests of blank and twin names are in names.tests.
 import ./samples { outcome_of_edit }
 
 test "the example tables are accepted" { samples.tables().check() }
@@ -20,19 +21,6 @@ test "a form can only use declared names" {
     == `form "data authorization": "records" isn't a declared kind of activity`
 }
 
-test "a name can't be blank, or have two spellings" {
-  expect outcome_of_edit(:tables_file, `"debriefing"`, `" "`) == "the name of one form is blank"
-  expect outcome_of_edit(:tables_file, `"debriefing"`, `"Assent "`)
-    == `"assent" and "Assent " look like the same form, so spell it one way`
-  expect outcome_of_edit(:tables_file, `"age_band"`, `"Email"`)
-    == `"email" and "Email" look like the same field, so spell it one way`
-  expect outcome_of_edit(:tables_file, `"debriefing"`, `"assent"`).contains("appears twice")
-}
-
-test "punctuation tells two questions apart" {
-  expect outcome_of_edit(:tables_file, `"age_band"`, `"age_band", "q1_1", "q11"`) == "full"
-}
-
 test "a row that could never apply is refused" {
   expect outcome_of_edit(:tables_file, `"level": "limited"`, `"level": "full"`)
     .contains("has to be exempt or limited")
@@ -44,39 +32,27 @@ test "a row that could never apply is refused" {
 }
 
 // Adds a third combination to the example tables.
-fn outcome_with_combination(name: Str, fields_json: Str) -> Text {
+fn outcome_with_combination(fields_json: Str) -> Text {
   last = `["school", "birth_date"]`
-  outcome_of_edit(:tables_file, last, "{last}, \"{name}\": {fields_json}")
+  outcome_of_edit(:tables_file, last, "{last}, \"third\": {fields_json}")
 }
 
 test "a combination needs two or more declared fields, with none repeated" {
-  expect outcome_with_combination("third", each(`[]`, `["sex"]`))
+  expect outcome_with_combination(each(`[]`, `["sex"]`))
     == `combination "third" needs at least two fields`
-  expect outcome_with_combination("third", `["sex", "shoe_size"]`)
+  expect outcome_with_combination(`["sex", "shoe_size"]`)
     == `combination "third": "shoe_size" isn't a declared field`
-  expect outcome_with_combination("third", each(`["sex", "sex"]`, `["sex", "school", "sex"]`))
+  expect outcome_with_combination(each(`["sex", "sex"]`, `["sex", "school", "sex"]`))
     == `combination "third" has the field "sex" twice`
 }
 
 test "a combination's fields can be of any class, or be those of another" {
-  expect outcome_with_combination("third", `["name", "device_id", "income", "age_band", "sex"]`)
-    == "full"
-  expect outcome_with_combination("third", `["birth_date", "school"]`) == "full"
+  expect outcome_with_combination(`["name", "device_id", "income", "age_band", "sex"]`) == "full"
+  expect outcome_with_combination(`["birth_date", "school"]`) == "full"
 }
 
-test "a combination's name can't be blank, or have two spellings" {
-  expect outcome_with_combination(" ", `["sex", "school"]`)
-    == "the name of one combination is blank"
-  expect outcome_with_combination("School Year", `["sex", "school"]`)
-    == `"school year" and "School Year" look like the same combination, so spell it one way`
-  expect outcome_with_combination("school year", `["sex", "school"]`).contains("appears twice")
-}
-
-test "an indirect field has to be in a combination, and follows the rules for a field's name" {
+test "an indirect field has to be in a combination" {
   field = each("shoe_size", "age_band")
   expect outcome_of_edit(:tables_file, `"indirect": [`, "\"indirect\": [\"{field}\", ")
     == "field \"{field}\" is indirect, but no combination has it"
-  expect outcome_of_edit(:tables_file, `"sex"`, `" "`) == "the name of one field is blank"
-  expect outcome_of_edit(:tables_file, `"sex"`, `"Email"`)
-    == `"email" and "Email" look like the same field, so spell it one way`
 }

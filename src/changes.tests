@@ -94,7 +94,6 @@ fn possible_changes(study: Study) -> List<Change> {
     for name in parts.groups.keys()[1..] { all.push(:exclude_group(InActivity { activity, name })) }
   }
 
-  // These come last, as no change can name an activity that's gone.
   for activity in study.activities.keys()[1..] {
     all.push(:drop_activity(WholeActivity { activity }))
   }

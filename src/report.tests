@@ -7,7 +7,7 @@ import ./identity { Combination, Source }
 import ./levels { CategoryTest }
 import ./model
 import ./samples { report_of, review_of }
-import ./study { Activity, File }
+import ./study { Activity, File, Group }
 import ./tables { Exposure, Level, Tables }
 import ./worlds { WorldSketch }
 
@@ -300,10 +300,21 @@ test "names are shown in place of a combination, even a nearer one" {
 }
 
 test "a researcher isn't told that nothing would help, when leaving out prisoners would" {
-  var study = samples.study()
-  for _, edit group in study.groups { group.populations.add("prisoners") }
+  heading = "Design changes that would lower the level"
+
+  // Prisoners who are a group of their own can be left out by a redesign.
+  var apart = samples.drug_survey([("answers", "drug_use", "")])
+  apart.groups["inmates"] = Group { populations: Set.of(["prisoners"]) }
+  apart.activities["survey"].groups.add("inmates")
+  expect section(report_of(apart), heading)
+    == [Entry { line: "Option 1, for exempt review", details: [`leave inmates out of "survey"`] }]
+
+  // If they're in every group, it takes a split, which the report has to mention.
+  var mixed = samples.study()
+  for _, edit group in mixed.groups { group.populations.add("prisoners") }
   expect review_of(samples.study()).redesigns.last()?.level == :exempt
-  expect not report_of(study).contains("None would.")
+  expect section(report_of(mixed), heading) is some([advice])
+    and advice.line.contains("short of splitting a group")
 }
 
 test "a report with no redesigns names each other change that would do" (sketch: WorldSketch) {

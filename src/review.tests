@@ -105,24 +105,17 @@ test "every connection is listed with its fields, and its team can really make i
   }
 
   for connection in listed {
-    var at = connection.file
-    for join in connection.joins {
-      for end in [study.files[at], study.files[join.file]] {
-        expect end.holders.has(connection.team)
-        expect end.codes.has(join.key)
-          or end.fields.intersection(tables.fields.linking).has(join.key)
-      }
+    (team, start) = (connection.team, connection.file)
+    end = model.end_of(tables.fields, study.files, team, start, connection.joins)
+      else panic("the team can't make one of the joins")
 
-      at = join.file
-    }
-
-    is_named = model.can_name(tables.fields, study.files, connection.team, connection.file)
+    is_named = model.can_name(tables.fields, study.files, team, start)
     expect (connection.combination is none) == is_named
     expect connection.identifying_fields.is_empty() == not is_named
     expect connection.identifying_fields
-      == study.files[at].fields.keys().filter(field => tables.fields.identifying.has(field))
-    expect connection.sensitive_fields == study.files[connection.file].fields.keys()
-      .filter(field => tables.fields.sensitive.has(field))
+      == study.files[end].fields.keys().filter(field => tables.fields.identifying.has(field))
+    expect connection.sensitive_fields
+      == study.files[start].fields.keys().filter(field => tables.fields.sensitive.has(field))
   }
 }
 

@@ -37,7 +37,7 @@ test "a group in an exempt activity gets the forms for the whole study's level" 
 }
 
 test "forms agree with the model" (sketch: WorldSketch) {
-  (tables, study) = worlds.world_with_funder(sketch)
+  (tables, study) = worlds.world(sketch, [:funder])
   listed = forms_of(study, tables)
   expect listed.map(entry => entry.group) == study.groups.keys()
   for entry in listed {

@@ -50,7 +50,7 @@ test "with no categories, everything needs full review" {
 }
 
 test "verdicts and levels agree with the model" (sketch: WorldSketch) {
-  (tables, study) = worlds.world_with_funder(sketch)
+  (tables, study) = worlds.world(sketch, [:funder])
   tables.check()
   study.check(tables)
   findings = findings_of(study, tables)

@@ -180,7 +180,7 @@ test "a change that would make a study exempt promises only the funder's level" 
 }
 
 test "a redesign is a valid study, has its level, and needs all its changes" (sketch: WorldSketch) {
-  (tables, study) = worlds.world_with_trial(sketch)
+  (tables, study) = worlds.world(sketch, [:funder, :drug_trial])
   for redesign in suggest(tables, study) {
     redesign.study.check(tables)
     expect model.study_level(tables, redesign.study) == redesign.level
@@ -196,7 +196,7 @@ test "a redesign is a valid study, has its level, and needs all its changes" (sk
 test "a researcher who makes just the listed changes gets the promised level" (
   sketch: WorldSketch,
 ) {
-  (tables, study) = worlds.world_with_trial(sketch)
+  (tables, study) = worlds.world(sketch, [:funder, :drug_trial])
   for redesign in suggest(tables, study) {
     done = model.as_carried_out(tables.fields, study, redesign.changes)
     expect model.study_level(tables, done) == redesign.level
@@ -247,7 +247,7 @@ test "alike fields are taken back where the last of them is listed, and each is 
 }
 
 test "the lowest level that any design could have is offered" (sketch: WorldSketch) {
-  (tables, study) = worlds.world_with_funder(sketch)
+  (tables, study) = worlds.world(sketch, [:funder])
   lowest = suggest(tables, study).last()?.level else model.study_level(tables, study)
   expect lowest == model.lowest_possible_level(tables, study)
 }
@@ -255,7 +255,7 @@ test "the lowest level that any design could have is offered" (sketch: WorldSket
 test "redesigns are all different, and come nearest level first, at most five to a level" (
   sketch: WorldSketch,
 ) {
-  (tables, study) = worlds.world_with_funder(sketch)
+  (tables, study) = worlds.world(sketch, [:funder])
   found = suggest(tables, study)
   expect found.map(redesign => -Int(redesign.level)).is_sorted()
   for redesign in found {
@@ -267,7 +267,7 @@ test "redesigns are all different, and come nearest level first, at most five to
 test "a redesign keeps what it can of each activity, and gives no answers away" (
   sketch: WorldSketch,
 ) {
-  (tables, study) = worlds.world_with_trial(sketch)
+  (tables, study) = worlds.world(sketch, [:funder, :drug_trial])
   for redesign in suggest(tables, study) {
     revised = redesign.study
     expect revised.funder_level == study.funder_level

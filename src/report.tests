@@ -185,7 +185,7 @@ fn expect_redesigns(options: [Entry], redesigns: [Redesign]) {
 }
 
 test "the report says all that the review does, and nothing else" (sketch: WorldSketch) {
-  (tables, study) = worlds.world_with_lists(sketch)
+  (tables, study) = worlds.world(sketch, [:funder, :unlisted_names])
   found = review.review(tables, study)
   printed = text(found)
   is_set_by_funder = study.funder_level is some(asked)

@@ -218,7 +218,7 @@ test "a slip anywhere in a study is refused, and the message says where" (
 }
 
 test "a review loses nothing as JSON" (sketch: WorldSketch) {
-  (tables, study) = worlds.world_with_funder(sketch)
+  (tables, study) = worlds.world(sketch, [:funder])
   found = review(tables, study)
   expect json.decode_strict<Review>(json.encode(found)) == found
 }

@@ -45,7 +45,7 @@ test "a combination that's only whole across several unlisted files isn't shown"
 test "every file of names shows: in a connection if it's listed, or else once as unlisted" (
   sketch: WorldSketch,
 ) {
-  (tables, study) = worlds.world_with_lists(sketch)
+  (tables, study) = worlds.world(sketch, [:funder, :unlisted_names])
   found = review.review(tables, study)
   expect found.unlisted_names == model.unlisted_names(tables.fields, study)
   for name, file in study.files {
@@ -59,7 +59,7 @@ test "every file of names shows: in a connection if it's listed, or else once as
 test "the level if listed is the model's, with every activity listing every such file" (
   sketch: WorldSketch,
 ) {
-  (tables, study) = worlds.world_with_lists(sketch)
+  (tables, study) = worlds.world(sketch, [:funder, :unlisted_names])
   found = review.review(tables, study)
   expect found.level_if_listed == model.level_if_listed(tables, study)
   if found.level_if_listed != found.level { expect not found.unlisted_names.is_empty() }
@@ -69,7 +69,7 @@ test "no way of listing the files gives more than the level if listed" (
   sketch: WorldSketch,
   choices: List<(u8, u8)>,
 ) {
-  (tables, study) = worlds.world_with_lists(sketch)
+  (tables, study) = worlds.world(sketch, [:funder, :unlisted_names])
   found = review.review(tables, study)
   expect Int(found.level) <= Int(found.level_if_listed)
   if found.unlisted_names.is_empty() { return }

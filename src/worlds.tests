@@ -203,68 +203,67 @@ fn condition(names: [Text]) -> SomeNames? { SomeNames.of(Set.of(names.first_item
 
 pub data WorldSketch { study: StudySketch, tables: TablesSketch, funder_level: Level }
 
-// Returns tables and a study that they accept. A test that calls this runs four times for each
-// sketch: by the example tables and by drawn ones, and with and without its identifying fields,
-// since a combination seldom matters beside those.
-pub fn world(sketch: WorldSketch) -> (Tables, Study) {
+// Something that a drawn study seldom or never has by chance. A test should ask for just those that
+// bear on what it checks, since each one takes runs that would have gone to new sketches.
+pub type Twist =
+  | funder          // For a test of the study's level, or of anything that goes by it.
+  | drug_trial      // For a test of what a redesign does when it has to drop an activity.
+  | unlisted_names  // For a test of the unlisted files of names, or of the level if listed.
+
+// Returns tables and a study that they accept. Every test of whole generated studies starts here.
+// It runs by the example tables and by drawn ones, with and without the identifying fields, and
+// with and without each of the twists.
+pub fn world(sketch: WorldSketch, twists: [Twist] = []) -> (Tables, Study) {
   chosen = each(samples.tables(), tables(sketch.tables))
   var drawn = study(sketch.study, chosen)
+
+  // A combination seldom matters beside an identifying field.
   if each(false, true) {
     for _, edit file in drawn.files { file.fields.remove_all(chosen.fields.identifying) }
+  }
+
+  for twist in twists {
+    if each(true, false) { continue }
+    match twist {
+      :funder => drawn.funder_level = sketch.funder_level
+      :drug_trial => add_drug_trial(edit drawn)
+      :unlisted_names => make_records_review(edit drawn, chosen.fields)
+    }
   }
 
   (chosen, drawn)
 }
 
-// As `world`, both without a funder's level and with one.
-pub fn world_with_funder(sketch: WorldSketch) -> (Tables, Study) {
-  (chosen, drawn) = world(sketch)
-  (chosen, Study { ..drawn, funder_level: each(none, some(sketch.funder_level)) })
-}
-
-// As `world_with_funder`, and also with a drug trial, which most redesigns have to drop. It lists
-// the files that no other activity does, and each of them gains an answer.
-pub fn world_with_trial(sketch: WorldSketch) -> (Tables, Study) {
-  (chosen, drawn) = world_with_funder(sketch)
-  if each(true, false) { return (chosen, drawn) }
-
-  var with_trial = drawn
-  keys = Set.of(drawn.files.keys()).difference(drawn.used_files())
-  for name in keys { with_trial.files[name].fields.add("age_band") }
-  with_trial.activities["trial"] = Activity {
+// The trial lists the files that no other activity does, and each of them gains an answer.
+fn add_drug_trial(edit drawn: Study) {
+  unlisted = Set.of(drawn.files.keys()).difference(drawn.used_files())
+  for name in unlisted { drawn.files[name].fields.add("age_band") }
+  drawn.activities["trial"] = Activity {
     ..drawn.activities["a0"],
     kind: "drug_trial",
-    files: keys,
+    files: unlisted,
   }
-
-  (chosen, with_trial)
 }
 
 // Most drawn studies need full review or are identifiable already, so an unlisted file of names
-// can't matter to them. This also tries each one as a review of records that nobody can identify,
-// beside a list of names or of a combination.
-pub fn world_with_lists(sketch: WorldSketch) -> (Tables, Study) {
-  (chosen, drawn) = world_with_funder(sketch)
-  if each(true, false) { return (chosen, drawn) }
-
-  var records = drawn
-  for _, edit activity in records.activities {
+// can't matter to them. This makes one a review of records that nobody can identify, beside a list
+// of names or of a combination.
+fn make_records_review(edit drawn: Study, classes: Fields) {
+  for _, edit activity in drawn.activities {
     activity.features.clear()
     if activity.kind != "classroom_test" { activity.kind = "records_review" }
     for name in activity.files {
-      edit file = records.files[name]
-      file.fields.remove_all(chosen.fields.identifying.union(chosen.fields.linking))
-      file.fields.remove_all(chosen.fields.combined())
+      edit file = drawn.files[name]
+      file.fields.remove_all(classes.identifying.union(classes.linking))
+      file.fields.remove_all(classes.combined())
       file.codes.clear()
     }
   }
 
-  for _, edit group in records.groups { group.populations = Set.of([group.populations.keys()[0]]) }
-  records.files["list"] = File {
+  for _, edit group in drawn.groups { group.populations = Set.of([group.populations.keys()[0]]) }
+  drawn.files["list"] = File {
     fields: each(Set.of(["phone"]), Set.of(["school", "birth_date"])),
     codes: Set(),
     holders: Set.of(["clinic"]),
   }
-
-  (chosen, records)
 }

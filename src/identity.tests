@@ -37,6 +37,30 @@ test "files that share part of a combination aren't joined by it" {
   expect_deidentified(study)
 }
 
+test "a roster that shares a whole combination with the answers isn't joined to them by it" {
+  found = review_of(samples.drug_survey([
+    ("answers", "drug_use school birth_date", ""),
+    ("roster", "name school birth_date", ""),
+  ]))
+
+  expect found.level == :limited and found.connections.size == 1
+  expect found.connections[0].joins.is_empty()
+  expect found.connections[0].combination == Combination {
+    name: "school year",
+    sources: [
+      Source { field: "school", file: "answers", joins: [] },
+      Source { field: "birth_date", file: "answers", joins: [] },
+    ],
+  }
+}
+
+test "a roster that shares two indirect fields with the answers doesn't identify them" {
+  expect_deidentified(samples.drug_survey([
+    ("answers", "drug_use postcode birth_date", ""),
+    ("roster", "name postcode birth_date", ""),
+  ]))
+}
+
 test "an indirect field joins files if it's a linking field too" {
   var tables = samples.tables(), study = samples.spread_survey()
   study.files["parcels"].fields = Set.of(["postcode", "sex"])

@@ -90,6 +90,18 @@ test "a team needs a letter or a digit, and one more digit makes it another team
   expect outcome(with_roster_team("sleep lab", "sleep lab 2")) == "limited"
 }
 
+test "a digit is 0 to 9 in any script, and a superscript isn't one" {
+  for (team, expected) in [
+    ("lab\u{B2}", refused_as_twins(:team, "lab", "lab\u{B2}")),
+    ("lab \u{662}", Text("exempt")),
+  ] {
+    var study = samples.drug_survey([("answers", "drug_use", "pid"), ("key", "name", "pid")])
+    study.teams.add(team)
+    study.files["key"].holders = Set.of([team])
+    expect outcome(study) == expected
+  }
+}
+
 fn survey_with_code(code: Str) -> Study {
   json.decode_strict<Study>(
     json.encode(samples.drug_survey([("answers", "drug_use", "pid")])).replace("pid", code)

@@ -76,6 +76,15 @@ test "a link is cut at a file with a combination or part of one, and not at each
   expect ways_to(:exempt, study)[1] == "enrolment -pid"
 }
 
+test "two different linking fields join nothing, so only the code has to go" {
+  study = samples.drug_survey([
+    ("answers", "drug_use ip_address", "pid"),
+    ("roster", "name device_id", "pid"),
+  ])
+
+  expect samples.outcome(study) == "limited" and ways_to(:exempt, study)[1] == "roster -pid"
+}
+
 test "a combination of nothing but answers can be broken up too" {
   var tables = samples.tables(), study = samples.marks_study()
   tables.fields.combinations["age and mark"] = ["age_band", "test_score"]
@@ -106,6 +115,26 @@ test "a dropped activity's file is still a key, and the options for exempt revie
   key = samples.trial_with_key("name")
   expect found == suggest(samples.tables(), key)
   expect found[0].study.files["enrolment"] == key.files["enrolment"]
+}
+
+test "a dropped activity leaves the answers that another activity lists" {
+  var study = samples.trial_with_key("name age_band")
+  study.activities["trial"].files.add("answers")
+  expect ways_to(:limited, study) == ["drop trial"]
+
+  found = suggest(samples.tables(), study)
+  expect found.map(redesign => redesign.level.name)
+    == ["limited", "exempt", "exempt", "exempt", "exempt"]
+  expect found[0].study.files["answers"].fields.keys() == ["drug_use"]
+  expect found[0].study.files["enrolment"].fields.keys() == ["name"]
+}
+
+test "a drop is listed among the other changes to activities, in the study's order" {
+  var study = samples.trial_with_key("name")
+  study.activities["survey"].features.add("deception")
+  study.activities["task"] = Activity { ..study.activities["survey"], files: Set() }
+  expect ways_to(:exempt, study)[0]
+    == "survey -deception, drop trial, task -deception, enrolment -lab"
 }
 
 test "a dropped activity's file still joins its two codes, though it has no fields left" {

@@ -168,6 +168,7 @@ fn read_levels(printed: Str) -> (Level, Level?)? {
   (try Level.from_name(needed), some(try Level.from_name(asked)))
 }
 
+const design_changes = "Design changes that would lower the level"
 const no_redesigns = "None would, short of splitting a group or changing an activity's kind."
 
 fn expect_redesigns(options: [Entry], redesigns: [Redesign]) {
@@ -220,7 +221,7 @@ test "the report says all that the review does, and nothing else" (sketch: World
   expect (section(printed, "Consent forms") else []).map(entry => read_forms(entry))
     == found.consent.map(entry => some(entry))
 
-  options = section(printed, "Design changes that would lower the level")
+  options = section(printed, design_changes)
   expect (options is not none) == has_options
   if options is some(listed) { expect_redesigns(listed, found.redesigns) }
 }
@@ -299,21 +300,35 @@ test "names are shown in place of a combination, even a nearer one" {
     """)
 }
 
-test "a researcher isn't told that nothing would help, when leaving out prisoners would" {
-  heading = "Design changes that would lower the level"
+test "a file that two teams lose goes to one custodian" {
+  var study = samples.drug_survey([("answers", "drug_use", "pid"), ("key", "name", "pid")])
+  study.teams.add("clinic")
+  for _, edit file in study.files { file.holders.add("clinic") }
+  printed = report_of(study)
+  expect printed.contains("Recommended review: limited\n")
+  expect section(printed, design_changes) is some([first, ..])
+    and first == Entry {
+      line: "Option 1, for exempt review",
+      details: [
+        `keep "key" from lab, and leave it with a new custodian of key`,
+        `keep "key" from clinic, and leave it with a new custodian of key`,
+      ],
+    }
+}
 
+test "a researcher isn't told that nothing would help, when leaving out prisoners would" {
   // Prisoners who are a group of their own can be left out by a redesign.
   var apart = samples.drug_survey([("answers", "drug_use", "")])
   apart.groups["inmates"] = Group { populations: Set.of(["prisoners"]) }
   apart.activities["survey"].groups.add("inmates")
-  expect section(report_of(apart), heading)
+  expect section(report_of(apart), design_changes)
     == [Entry { line: "Option 1, for exempt review", details: [`leave inmates out of "survey"`] }]
 
   // If they're in every group, it takes a split, which the report has to mention.
   var mixed = samples.study()
   for _, edit group in mixed.groups { group.populations.add("prisoners") }
   expect review_of(samples.study()).redesigns.last()?.level == :exempt
-  expect section(report_of(mixed), heading) is some([advice])
+  expect section(report_of(mixed), design_changes) is some([advice])
     and advice.line.contains("short of splitting a group")
 }
 
@@ -361,6 +376,27 @@ test "the office sees a list of children that would need full review if it were 
   printed = report_of(study)
   expect printed.contains("Recommended review: full\n")
   expect not printed.contains("Names that") and not printed.contains("If an activity")
+}
+
+test "a redesign's level if listed shows once its revised study is reviewed" {
+  var study = samples.marks_study()
+  study.codes.add("pid")
+  study.files = Map.of_pairs([
+    ("marks", samples.lab_file("test_score", "pid")),
+    ("list", samples.lab_file("name", "pid")),
+  ])
+
+  printed = report_of(study)
+  expect printed.contains("Recommended review: full\n") and not printed.contains("If an activity")
+  expect section(printed, design_changes) is some([first, ..])
+    and first == Entry {
+      line: "Option 1, for exempt review",
+      details: [`keep "list" from lab, and leave it with a new custodian of list`],
+    }
+
+  revised = report_of(review_of(study).redesigns[0].study)
+  expect revised.contains("Recommended review: exempt\n")
+  expect revised.contains("{could_need_full}\n")
 }
 
 test "a list of adults would need limited review" {
@@ -506,6 +542,16 @@ test "the options stop at the level of a funder that asks for too little, and th
     == with_line.replace("asks for limited", "asks for exempt")
   expect not plain.contains("funder")
     and not report_for(samples.study(), :full).contains("asks for")
+}
+
+test "dropping a trial is the only option, if that reaches the funder's level" {
+  printed = report_for(samples.trial_with_key("name age_band"), :limited)
+  expect printed.lines()[1..3] == [
+    "Recommended review: full",
+    "The funder asks for limited review, but the activities need more.",
+  ]
+  expect section(printed, design_changes)
+    == [Entry { line: "Option 1, for limited review", details: [`drop the activity "trial"`] }]
 }
 
 test "the level if listed is given only if it's higher than the funder's" {

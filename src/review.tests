@@ -1,7 +1,7 @@
 import ./model
 import ./names { NameError }
 import ./samples { outcome, review_of }
-import ./study { StudyError }
+import ./study { Activity, StudyError }
 import ./worlds { WorldSketch }
 
 test "a review says who can connect which answers to names, and how" {
@@ -48,6 +48,23 @@ test "an earlier combination is given even if a later one is nearer" {
   expect review_of(study).connections[0].combination?.name == "birth and place"
   study.files["parcels"].fields.swap_remove("postcode")
   expect review_of(study).connections[0].combination?.name == "school year"
+}
+
+test "an activity's features and its files aren't checked against each other" {
+  var study = samples.drug_survey([])
+  interview = Activity { ..study.activities["survey"], kind: "interview", files: Set() }
+  study.activities = Map.of_pairs([("interview", interview)])
+
+  study.activities["interview"].features.add("recording")
+  recorded = review_of(study)
+  expect recorded.level == :exempt and recorded.activities[0].exposure == :deidentified
+  expect recorded.consent[0].forms == ["information sheet", "recording release"]
+
+  study.files["tapes"] = samples.lab_file("face_video", "")
+  study.activities["interview"] = Activity { ..interview, files: Set.of(["tapes"]) }
+  taped = review_of(study)
+  expect taped.level == :exempt and taped.activities[0].exposure == :identifiable
+  expect taped.consent[0].forms == ["information sheet"]
 }
 
 test "a funder can raise a study's level and its forms, but not lower them" {

@@ -1,17 +1,14 @@
 #!/bin/sh
 # Uses the library as someone else's project would.
-set -eu
-library=$(cd "$(dirname "$0")/.." && pwd)
-scratch=$(mktemp -d)
-trap 'rm -rf "$scratch"' EXIT
+. "$(dirname "$0")/helpers.sh"
 
-stet new "$scratch/grants" tool empty
-cd "$scratch/grants"
-stet add "$library" ethics/review_level
+stet new grants tool empty
+cd grants
+stet add "$project" ethics/review_level
 
 # README.md's example has to work there as it's written.
-sed -n '/^```stet$/,/^```$/{/^```/!p;}' "$library/README.md" > src/example.stet
-cp "$library/examples/tables.json" "$library/examples/study.json" src
+sed -n '/^```stet$/,/^```$/{/^```/!p;}' "$project/README.md" > src/example.stet
+cp "$examples/tables.json" "$examples/study.json" src
 cat > src/survey.json <<'END'
 {
   "title": "Drug survey",

@@ -1,10 +1,6 @@
 #!/bin/sh
 # Runs the built program, $PROGRAM, on the example files.
-set -eu
-examples=$(cd "$(dirname "$0")/../examples" && pwd)
-scratch=$(mktemp -d)
-trap 'rm -rf "$scratch"' EXIT
-cd "$scratch"
+. "$(dirname "$0")/helpers.sh"
 
 "$PROGRAM" "$examples/tables.json" "$examples/study.json" > report
 diff "$examples/report.txt" report

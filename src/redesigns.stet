@@ -1,5 +1,8 @@
 // Finds sets of design changes that would lower a study's level. One change is often not enough, as
 // when a file has both a name and an e-mail address, so each redesign is a whole set.
+//
+// For each lower level, the search drops the activities that can't reach it. Each approach then
+// proposes more than enough changes to the study that remains, and only the needed ones are kept.
 import ./changes { Change, InActivity, InFile, WholeActivity }
 import ./identity { Reach }
 import ./levels { Finding }
@@ -29,13 +32,18 @@ pub spec fn is_right(tables: Tables, study: Study, redesign: Redesign) -> Bool {
     and redesign.level.rank < level_of(tables, study).rank
     and redesign.study.funder_level == study.funder_level
     and (if study.funder_level is some(asked) { asked.rank <= redesign.level.rank })
-    and drops_only_what_it_must(tables, study, redesign)
+    and drops_only_what_it_must(tables, study, redesign.level, redesign.study)
     and keeps_answers_with_their_teams(tables.fields, study, redesign.study)
 }
 
-pub spec fn drops_only_what_it_must(tables: Tables, study: Study, redesign: Redesign) -> Bool {
-  not redesign.study.activities.is_empty() and every name: Text {
-    if could_keep(tables, study, name, redesign.level) { redesign.study.activities.has(name) }
+pub spec fn drops_only_what_it_must(
+  tables: Tables,
+  study: Study,
+  level: Level,
+  revised: Study,
+) -> Bool {
+  not revised.activities.is_empty() and every name: Text {
+    if could_keep(tables, study, name, level) { revised.activities.has(name) }
   }
 }
 
@@ -72,8 +80,7 @@ pub fn suggest(tables: Tables, study: Study) -> List<Redesign> {
   claim every redesign in result { is_right(tables, study, redesign) }
   claim every level: Level { result.count(redesign => redesign.level == level) <= 5 }
 
-  reach = identity.find_reach(tables.fields, study.files)
-  findings = levels.assess(tables, study, reach)
+  findings = levels.assess(tables, study, identity.find_reach(tables.fields, study.files))
   current = levels.study_level(study, findings)
 
   var found = List<Redesign>()
@@ -81,31 +88,64 @@ pub fn suggest(tables: Tables, study: Study) -> List<Redesign> {
     invariant every redesign in found { is_right(tables, study, redesign) }
 
     if target.rank >= current.rank or not study.funder_allows(target) { continue }
-    for approach in Approach.all {
-      proposed = activity_changes(tables, study, findings, target, approach) else continue
-
-      // A file whose answers go with a dropped activity is then a key like any other.
-      drops = proposed.filter(change => change is :drop_activity(_))
-      left = changes.apply(tables.fields, study, drops)
-      left_reach = identity.find_reach(tables.fields, left.files)
-      candidates = proposed + data_changes(tables.fields, left, left_reach, approach)
-      needed = only_needed(tables, left, candidates, target)
-      if found.any(earlier => Set.of(earlier.changes) == Set.of(needed)) { continue }
-
-      revised = changes.apply(tables.fields, study, needed)
-      level = level_of(tables, revised)
-      if level.rank > target.rank { panic("the changes were chosen to reach the target") }
+    for listed in ways_to_reach(tables, study, findings, target) {
+      if found.any(earlier => Set.of(earlier.changes) == Set.of(listed)) { continue }
+      redesign = carry_out(tables, study, listed, target)
 
       // Changes that were chosen for one level can reach a lower one, and take up its places.
-      if found.count(earlier => earlier.level == level) == most_per_level { continue }
-      redesign = Redesign { level, changes: needed, study: revised }
-      proof fair_changes_keep_activities(tables, study, target, redesign)
-      proof fair_changes_keep_answers(tables.fields, study, drops, left, left_reach, redesign)
-      found.push(redesign)
+      places_taken = found.count(earlier => earlier.level == redesign.level)
+      if places_taken < most_per_level { found.push(redesign) }
     }
   }
 
   found.sorted_by(redesign => -redesign.level.rank)
+}
+
+// Gives each approach's changes for reaching the target, or nothing if no activity could remain.
+fn ways_to_reach(
+  tables: Tables,
+  study: Study,
+  findings: [Finding],
+  target: Level,
+) -> List<List<Change>> {
+  proved require target is not :full
+  proved require every finding in findings { levels.is_right(tables, study, finding) }
+
+  claim every listed in result { is_fair(tables, study, target, listed) }
+
+  drops = drops_for(tables, study, findings, target)
+  if drops.size == findings.size { return [] }
+
+  // A file whose answers go with a dropped activity is then a key like any other.
+  remaining = changes.apply(tables.fields, study, drops)
+  reach = identity.find_reach(tables.fields, remaining.files)
+  Approach.all.map(approach => {
+    proposed = activity_changes(tables, study, findings, target, approach)
+      + data_changes(tables.fields, remaining, reach, approach)
+    listed = in_listed_order(study, drops + only_needed(tables, remaining, proposed, target))
+    proof chosen_changes_are_fair(tables, study, target, drops, remaining, reach, listed)
+    listed
+  })
+}
+
+fn carry_out(tables: Tables, study: Study, listed: [Change], target: Level) -> Redesign {
+  revised = changes.apply(tables.fields, study, listed)
+  level = level_of(tables, revised)
+  if level.rank > target.rank { panic("the changes were chosen to reach the target") }
+  Redesign { level, changes: listed, study: revised }
+}
+
+// The changes to activities come first, in the study's order. The rest stay as they were proposed.
+fn in_listed_order(study: Study, unordered: [Change]) -> List<Change> {
+  unordered.sorted_by(change => match change {
+    :drop_activity(whole) => place_of(study, whole.activity)
+    :exclude_group(part) | :remove_feature(part) => place_of(study, part.activity)
+    :remove_holder(_) | :remove_code(_) | :remove_field(_) => study.activities.size
+  })
+}
+
+fn place_of(study: Study, activity: Text) -> Int {
+  study.activities.position(activity) else panic("a change names one of the study's activities")
 }
 
 pub fn level_of(tables: Tables, study: Study) -> Level {
@@ -113,60 +153,62 @@ pub fn level_of(tables: Tables, study: Study) -> Level {
   levels.study_level(study, levels.assess(tables, study, reach))
 }
 
-// Fits each activity that's above the target to a category, apart from its data, or else drops it.
-// Returns none if no activity would be left.
+// Drops each activity that no category at the target or below could take.
+fn drops_for(tables: Tables, study: Study, findings: [Finding], target: Level) -> List<Change> {
+  proved require target is not :full
+  proved require every finding in findings { levels.is_right(tables, study, finding) }
+
+  claim (result.size != findings.size)
+    == any finding in findings { could_keep(tables, study, finding.activity, target) }
+  claim every change in result {
+    change is :drop_activity(whole) and not could_keep(tables, study, whole.activity, target)
+  }
+
+  findings
+    .filter(finding => {
+      finding.level.rank > target.rank and fits_for(tables, study, finding, target).is_empty()
+    })
+    .map(finding => Change.drop_activity(WholeActivity { activity: finding.activity }))
+}
+
+// Fits each activity that's above the target to a category, apart from its data. One that fits none
+// has been dropped.
 fn activity_changes(
   tables: Tables,
   study: Study,
   findings: [Finding],
   target: Level,
   approach: Approach,
-) -> List<Change>? {
-  proved require target is not :full
-  proved require every finding in findings { levels.is_right(tables, study, finding) }
+) -> List<Change> {
+  claim every change in result { change is :exclude_group(_) | :remove_feature(_) }
 
-  claim (result is not none)
-    == any finding in findings { could_keep(tables, study, finding.activity, target) }
-  claim if result is some(listed) {
-    every change in listed {
-      is_fair_to_activities(tables, study, target, change) and change is not :remove_holder(_)
-    }
-  }
-
-  var proposed = List<Change>(), dropped = 0
-  for at, finding in findings {
-    invariant dropped <= at
-      and (dropped < at)
-        == any done in findings[..at] { could_keep(tables, study, done.activity, target) }
-    invariant every change in proposed {
-      is_fair_to_activities(tables, study, target, change) and change is not :remove_holder(_)
-    }
-
+  var proposed = List<Change>()
+  for finding in findings {
     if finding.level.rank <= target.rank { continue }
-    fits = tables.categories.filter_map((_, category) => {
-      if category.level.rank > target.rank { return none }
-      fit(study, finding, category)
-    })
 
     // Leaving people out costs a study the most, unless the approach is to leave the data alone.
+    fits = fits_for(tables, study, finding, target)
     best = fits.min_by(option => {
       changes_data = approach is :narrow_activities and option.needs_data_changes
       (changes_data, option.excluded.size, option.removed.size, option.needs_data_changes)
     })
 
-    if best is some(option) {
-      proposed.extend(option.removed + option.excluded)
-    } else {
-      proposed.push(:drop_activity(WholeActivity { activity: finding.activity }))
-      dropped += 1
-    }
+    if best is some(option) { proposed.extend(option.removed + option.excluded) }
   }
 
-  if dropped == findings.size { none } else { proposed }
+  proposed
 }
 
 // What it would take for an activity to qualify for a category.
 type Fit { excluded: List<Change>, removed: List<Change>, needs_data_changes: Bool }
+
+// Gives a fit for each category at the target or below that could take the activity.
+fn fits_for(tables: Tables, study: Study, finding: Finding, target: Level) -> List<Fit> {
+  tables.categories.filter_map((_, category) => {
+    if category.level.rank > target.rank { return none }
+    fit(study, finding, category)
+  })
+}
 
 // Returns none if the category isn't for this kind of activity, or allows none of its groups.
 fn fit(study: Study, finding: Finding, category: Category) -> Fit? {
@@ -249,31 +291,23 @@ fn field_removals(name: Text, file: File, class: Set<Text>) -> List<Change> {
     .map(field => Change.remove_field(InFile { file: name, name: field }))
 }
 
-// Returns the candidates that the target can't be reached without. Every drop is one of them, so
-// the search runs on `left`, the study after the drops. A file's alike fields are needed all
-// together or not at all, so it has one stand-in for them, and a long questionnaire doesn't slow it
-// down.
-fn only_needed(tables: Tables, left: Study, candidates: [Change], target: Level) -> List<Change> {
+// Returns the candidates that the target can't be reached without. A file's alike fields are needed
+// all together or not at all, so it has one stand-in for them, and a long questionnaire doesn't
+// slow it down.
+fn only_needed(tables: Tables, study: Study, candidates: [Change], target: Level) -> List<Change> {
   claim every change in result { candidates.has(change) }
-  claim every change in candidates {
-    if change is :drop_activity(_) { result.has(change) }
-  }
 
   stand_ins = stand_ins_for(tables.fields)
-  var short = left
+  var short = study
   for _, edit file in short.files {
     file.fields = Set.of(file.fields.map(field => stand_ins[field]))
   }
 
   // The search starts from the end, so a stand-in takes the place of the last of its fields.
   listed = Set.of(candidates).keys()
-  last_first = listed.reversed().filter_map(change => as_tried(stand_ins, change))
+  last_first = listed.reversed().map(change => as_tried(stand_ins, change))
   kept = Set.of(take_back(tables, short, Set.of(last_first).keys().reversed(), target))
-  listed.filter(change => if as_tried(stand_ins, change) is some(tried) {
-    kept.has(tried)
-  } else {
-    true
-  })
+  listed.filter(change => kept.has(as_tried(stand_ins, change)))
 }
 
 // Gives each field the first one that's in the same classes, which does just the same to a level.
@@ -290,13 +324,10 @@ fn stand_ins_for(fields: Fields) -> Map<Text, Text> {
   stand_ins
 }
 
-// The change as the search tries it, or none if it's never taken back.
-fn as_tried(stand_ins: Map<Text, Text>, change: Change) -> Change? {
-  match change {
-    :drop_activity(_) => none
-    :remove_field(field) => :remove_field(InFile { ..field, name: stand_ins[field.name] })
-    else => change
-  }
+// The change as the search tries it.
+fn as_tried(stand_ins: Map<Text, Text>, change: Change) -> Change {
+  :remove_field(field) = change else return change
+  :remove_field(InFile { ..field, name: stand_ins[field.name] })
 }
 
 // Takes back each change that the target can be reached without, starting from the last. Since no

@@ -2,6 +2,19 @@
 // change is fair by itself, so it doesn't matter which of them turn out to be needed.
 part of redesigns
 
+// Whatever study these changes give, it has all the activities that it could, and nobody in it
+// gains answers.
+spec fn is_fair(tables: Tables, study: Study, target: Level, listed: [Change]) -> Bool {
+  opaque
+
+  every revised: Study {
+    if changes.are_made(tables.fields, study, Set.of(listed), revised) {
+      drops_only_what_it_must(tables, study, target, revised)
+        and keeps_answers_with_their_teams(tables.fields, study, revised)
+    }
+  }
+}
+
 spec fn is_fair_to_activities(tables: Tables, study: Study, target: Level, change: Change) -> Bool {
   if change is :drop_activity(whole) { not could_keep(tables, study, whole.activity, target) }
 }
@@ -21,39 +34,70 @@ spec fn may_take(fields: Fields, name: Text, file: File, reach: Reach, team: Tex
   }
 }
 
+proof fn chosen_changes_are_fair(
+  tables: Tables,
+  study: Study,
+  target: Level,
+  drops: [Change],
+  remaining: Study,
+  reach: Reach,
+  listed: [Change],
+) {
+  require any name: Text { could_keep(tables, study, name, target) }
+  require every change in drops { change is :drop_activity(_) and listed.has(change) }
+  require every change in listed { is_fair_to_activities(tables, study, target, change) }
+  require every change in listed { is_fair_to_answers(tables.fields, remaining, reach, change) }
+  require changes.are_made(tables.fields, study, Set.of(drops), remaining)
+
+  claim is_fair(tables, study, target, listed)
+
+  prove every revised: Study {
+    if changes.are_made(tables.fields, study, Set.of(listed), revised) {
+      drops_only_what_it_must(tables, study, target, revised)
+        and keeps_answers_with_their_teams(tables.fields, study, revised)
+    }
+  } by {
+    if changes.are_made(tables.fields, study, Set.of(listed), revised) {
+      fair_changes_keep_activities(tables, study, target, listed, revised)
+      fair_changes_keep_answers(tables.fields, study, drops, remaining, reach, listed, revised)
+    }
+  }
+}
+
 proof fn fair_changes_keep_activities(
   tables: Tables,
   study: Study,
   target: Level,
-  redesign: Redesign,
+  listed: [Change],
+  revised: Study,
 ) {
-  require redesign.level.rank <= target.rank
   require any name: Text { could_keep(tables, study, name, target) }
-  require every change in redesign.changes { is_fair_to_activities(tables, study, target, change) }
-  require changes.are_made(tables.fields, study, Set.of(redesign.changes), redesign.study)
+  require every change in listed { is_fair_to_activities(tables, study, target, change) }
+  require changes.are_made(tables.fields, study, Set.of(listed), revised)
 
-  claim drops_only_what_it_must(tables, study, redesign)
+  claim drops_only_what_it_must(tables, study, target, revised)
 }
 
-// The changes were chosen for `left`, which is the study after the drops. The redesign makes all of
-// those drops, so any file that it still lists had its answers in `left` too.
+// The changes were chosen for the study that remains after the drops. The redesign makes all of
+// those drops, so any file that it still lists had its answers there too.
 proof fn fair_changes_keep_answers(
   fields: Fields,
   study: Study,
   drops: [Change],
-  left: Study,
+  remaining: Study,
   reach: Reach,
-  redesign: Redesign,
+  listed: [Change],
+  revised: Study,
 ) {
-  require every change in drops { change is :drop_activity(_) and redesign.changes.has(change) }
-  require every change in redesign.changes { is_fair_to_answers(fields, left, reach, change) }
-  require changes.are_made(fields, study, Set.of(drops), left)
-  require changes.are_made(fields, study, Set.of(redesign.changes), redesign.study)
+  require every change in drops { change is :drop_activity(_) and listed.has(change) }
+  require every change in listed { is_fair_to_answers(fields, remaining, reach, change) }
+  require changes.are_made(fields, study, Set.of(drops), remaining)
+  require changes.are_made(fields, study, Set.of(listed), revised)
 
-  claim keeps_answers_with_their_teams(fields, study, redesign.study)
+  claim keeps_answers_with_their_teams(fields, study, revised)
 
-  (revised, made) = (redesign.study, Set.of(redesign.changes))
-  more_drops_list_no_more(study, Set.of(drops), left, made, revised)
+  made = Set.of(listed)
+  more_drops_list_no_more(study, Set.of(drops), remaining, made, revised)
   prove every name, after in revised.files {
     if after.has_answers(fields) {
       revised.uses_file(name) and study.files[name].has_answers(fields)
@@ -83,7 +127,7 @@ proof fn fair_changes_keep_answers(
         reach,
         name,
         before,
-        left.files[name],
+        remaining.files[name],
         revised.files[name],
       )
     }
@@ -93,20 +137,20 @@ proof fn fair_changes_keep_answers(
 proof fn more_drops_list_no_more(
   study: Study,
   drops: Set<Change>,
-  left: Study,
+  remaining: Study,
   made: Set<Change>,
   revised: Study,
 ) {
   require made.has_all(drops)
-  require changes.are_changed_activities(study.activities, drops, left.activities)
+  require changes.are_changed_activities(study.activities, drops, remaining.activities)
   require changes.are_changed_activities(study.activities, made, revised.activities)
 
   claim every name: Text {
-    if revised.uses_file(name) { left.uses_file(name) }
+    if revised.uses_file(name) { remaining.uses_file(name) }
   }
 
   prove every name, after in revised.activities {
-    left.activities.get(name) is some(kept) and kept.files.has_all(after.files)
+    remaining.activities.get(name) is some(kept) and kept.files.has_all(after.files)
   }
 }
 
@@ -132,16 +176,18 @@ proof fn answers_keep_a_holder(
   reach: Reach,
   file: Text,
   before: File,
-  left: File,
+  remaining: File,
   after: File,
 ) {
   require before.has_answers(fields)
   require every change in drops { change is :drop_activity(_) }
-  require changes.are_changed_contents(fields, drops, file, true, before, left)
-  require changes.are_changed_holders(teams, drops, file, before.holders, left.holders)
+  require changes.are_changed_contents(fields, drops, file, true, before, remaining)
+  require changes.are_changed_holders(teams, drops, file, before.holders, remaining.holders)
   require changes.are_changed_holders(teams, made, file, before.holders, after.holders)
   require every name: Text {
-    if made.has(:remove_holder(InFile { file, name })) { may_take(fields, file, left, reach, name) }
+    if made.has(:remove_holder(InFile { file, name })) {
+      may_take(fields, file, remaining, reach, name)
+    }
   }
 
   claim before.holders.has_all(after.holders)

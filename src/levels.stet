@@ -123,6 +123,12 @@ pub fn study_level(study: Study, findings: [Finding]) -> Level {
   if study.funder_level is some(asked) and asked.rank > needed.rank { asked } else { needed }
 }
 
+// Assesses the study afresh, for a caller that only needs its level.
+pub fn level_of(tables: Tables, study: Study) -> Level {
+  reach = identity.find_reach(tables.fields, study.files)
+  study_level(study, assess(tables, study, reach))
+}
+
 fn assess_activity(tables: Tables, study: Study, reach: Reach, name: Text) -> Finding {
   proved require identity.is_exact(tables.fields, study.files, reach)
 

@@ -7,6 +7,7 @@ import ./changes { Change, InActivity, InFile, WholeActivity }
 import ./identity { Reach }
 import ./levels { Finding }
 import ./linkage { Holding }
+import ./pruning
 import ./study { File, Study }
 import ./tables { Category, Fields, Level, Tables }
 
@@ -28,8 +29,8 @@ type Approach =
 
 pub spec fn is_right(tables: Tables, study: Study, redesign: Redesign) -> Bool {
   identical(redesign.study, changes.apply(tables.fields, study, redesign.changes))
-    and redesign.level == level_of(tables, redesign.study)
-    and redesign.level.rank < level_of(tables, study).rank
+    and redesign.level == levels.level_of(tables, redesign.study)
+    and redesign.level.rank < levels.level_of(tables, study).rank
     and redesign.study.funder_level == study.funder_level
     and (if study.funder_level is some(asked) { asked.rank <= redesign.level.rank })
     and drops_only_what_it_must(tables, study, redesign.level, redesign.study)
@@ -122,7 +123,8 @@ fn ways_to_reach(
   Approach.all.map(approach => {
     proposed = activity_changes(tables, study, findings, target, approach)
       + data_changes(tables.fields, remaining, reach, approach)
-    listed = in_listed_order(study, drops + only_needed(tables, remaining, proposed, target))
+    listed =
+      in_listed_order(study, drops + pruning.only_needed(tables, remaining, proposed, target))
     proof chosen_changes_are_fair(tables, study, target, drops, remaining, reach, listed)
     listed
   })
@@ -130,7 +132,7 @@ fn ways_to_reach(
 
 fn carry_out(tables: Tables, study: Study, listed: [Change], target: Level) -> Redesign {
   revised = changes.apply(tables.fields, study, listed)
-  level = level_of(tables, revised)
+  level = levels.level_of(tables, revised)
   if level.rank > target.rank { panic("the changes were chosen to reach the target") }
   Redesign { level, changes: listed, study: revised }
 }
@@ -146,11 +148,6 @@ fn in_listed_order(study: Study, unordered: [Change]) -> List<Change> {
 
 fn place_of(study: Study, activity: Text) -> Int {
   study.activities.position(activity) else panic("a change names one of the study's activities")
-}
-
-pub fn level_of(tables: Tables, study: Study) -> Level {
-  reach = identity.find_reach(tables.fields, study.files)
-  levels.study_level(study, levels.assess(tables, study, reach))
 }
 
 // Drops each activity that no category at the target or below could take.
@@ -289,70 +286,4 @@ fn field_removals(name: Text, file: File, class: Set<Text>) -> List<Change> {
 
   file.fields.intersection(class)
     .map(field => Change.remove_field(InFile { file: name, name: field }))
-}
-
-// Returns the candidates that the target can't be reached without. A file's alike fields are needed
-// all together or not at all, so it has one stand-in for them, and a long questionnaire doesn't
-// slow it down.
-fn only_needed(tables: Tables, study: Study, candidates: [Change], target: Level) -> List<Change> {
-  claim every change in result { candidates.has(change) }
-
-  stand_ins = stand_ins_for(tables.fields)
-  var short = study
-  for _, edit file in short.files {
-    file.fields = Set.of(file.fields.map(field => stand_ins[field]))
-  }
-
-  // The search starts from the end, so a stand-in takes the place of the last of its fields.
-  listed = Set.of(candidates).keys()
-  last_first = listed.reversed().map(change => as_tried(stand_ins, change))
-  kept = Set.of(take_back(tables, short, Set.of(last_first).keys().reversed(), target))
-  listed.filter(change => kept.has(as_tried(stand_ins, change)))
-}
-
-// Gives each field the first one that's in the same classes, which does just the same to a level.
-// A field that joins files or is in a combination is like no other, and stands for itself.
-fn stand_ins_for(fields: Fields) -> Map<Text, Text> {
-  unlike = fields.combined().union(fields.linking)
-  var firsts = Map<(Bool, Bool, Bool), Text>(), stand_ins = Map<Text, Text>()
-  for field in fields.all() {
-    classes =
-      (fields.identifying.has(field), fields.sensitive.has(field), fields.ordinary.has(field))
-    stand_ins[field] = if unlike.has(field) { field } else { firsts.get_or_insert(classes, field) }
-  }
-
-  stand_ins
-}
-
-// The change as the search tries it.
-fn as_tried(stand_ins: Map<Text, Text>, change: Change) -> Change {
-  :remove_field(field) = change else return change
-  :remove_field(InFile { ..field, name: stand_ins[field.name] })
-}
-
-// Takes back each change that the target can be reached without, starting from the last. Since no
-// change raises the level, a whole run of them can be tried at once, and each one left is needed.
-fn take_back(
-  tables: Tables,
-  study: Study,
-  take candidates: List<Change>,
-  target: Level,
-) -> List<Change> {
-  var kept = candidates, end = kept.size, run = 1
-  while end > 0 {
-    start = max(end - run, 0)
-    fewer = kept[..start] + kept[end..]
-    if level_of(tables, changes.apply(tables.fields, study, fewer)).rank <= target.rank {
-      kept = fewer
-      run = 2 * (end - start)
-      end = start
-    } else if end - start > 1 {
-      run = (end - start) / 2
-    } else {
-      run = 1
-      end = start
-    }
-  }
-
-  kept
 }

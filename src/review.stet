@@ -152,7 +152,7 @@ pub fn review(tables: Tables, study: Study) -> Review {
   // A redesign is the study with its changes applied. Its level is lower, and is worked out just
   // as this review's is. It drops no activity that it could keep, and gives no answers away.
   claim if succeeds {
-    result.level == redesigns.level_of(tables, study)
+    result.level == levels.level_of(tables, study)
       and every redesign in result.redesigns { redesigns.is_right(tables, study, redesign) }
   }
 

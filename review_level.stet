@@ -3,6 +3,7 @@
 pub module
 
 import ./src/changes
+import ./src/connections
 import ./src/forms
 import ./src/identity
 import ./src/levels
@@ -34,7 +35,7 @@ pub type Activity = studies.Activity
 
 // What a review finds.
 pub type Review = reviews.Review
-pub type Connection = reviews.Connection
+pub type Connection = connections.Connection
 pub type Join = linkage.Join
 pub type Combination = identity.Combination
 pub type Source = identity.Source

@@ -1,10 +1,11 @@
 // Writes a review for people to read.
 import printf
 import ./changes { Change }
+import ./connections { Connection }
 import ./levels { Finding, Unmet }
 import ./linkage { Join }
 import ./redesigns { Redesign }
-import ./review { Connection, Review }
+import ./review { Review }
 import ./study { Study }
 import ./unlisted { UnlistedFile }
 

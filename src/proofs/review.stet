@@ -35,7 +35,7 @@ proof fn all_names_are_shown(
   listed: [Connection],
   entries: [UnlistedFile],
 ) {
-  require are_right_connections(fields, study, listed)
+  require connections.are_right(fields, study, listed)
     and unlisted.are_right(fields, study, entries)
 
   claim shows_all_names(fields, study, listed, entries)
@@ -44,7 +44,7 @@ proof fn all_names_are_shown(
     if unlisted.is_file_of_names(fields, study.files, name)
         and linkage.holds(study.files, team, name) {
       if study.uses_file(name) {
-        times_listed(listed, team, name) == 1
+        connections.times_listed(listed, team, name) == 1
       } else {
         entries.count(entry => entry.file == name) == 1
       }

@@ -101,12 +101,17 @@ pub spec fn qualifies(
     }
 }
 
+// There's a finding for each activity, in the study's order, and each is right.
+pub spec fn is_assessed(tables: Tables, study: Study, findings: [Finding]) -> Bool {
+  findings.map(finding => finding.activity) == study.activities.keys()
+    and every finding in findings { is_right(tables, study, finding) }
+}
+
 // Gives a finding for each activity, in the study's order.
 pub fn assess(tables: Tables, study: Study, reach: Reach) -> List<Finding> {
   proved require identity.is_exact(tables.fields, study.files, reach)
 
-  claim result.map(finding => finding.activity) == study.activities.keys()
-  claim every finding in result { is_right(tables, study, finding) }
+  claim is_assessed(tables, study, result)
 
   study.activities.keys().map(name => assess_activity(tables, study, reach, name))
 }

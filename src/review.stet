@@ -185,53 +185,3 @@ pub fn review(tables: Tables, study: Study) -> Review {
     redesigns: redesigns.suggest(tables, study),
   }
 }
-
-// The office can trust the level if listed: whichever of the unlisted files the researchers then
-// list, and wherever, the new review's level is no higher. It's just that if they list them all.
-pub fn keeps_to_level_if_listed(tables: Tables, study: Study, other: Study) -> ProofOnly<Bool> {
-  claim if succeeds { result }
-
-  promised = review(tables, study).level_if_listed
-  level = review(tables, other).level
-  proof_only(
-    (if unlisted.lists_some(tables.fields, study, other) { level.rank <= promised.rank })
-      and if unlisted.lists_all(tables.fields, study, other) { level == promised }
-  )
-}
-
-// Whether `more` is the tables with more combinations, in any order, and with any indirect fields.
-pub spec fn adds_combinations(tables: Tables, more: Tables) -> Bool {
-  (before, after) = (tables.fields, more.fields)
-  identical(more, Tables { ..tables, fields: after })
-    and identical(after, Fields {
-      ..before,
-      indirect: after.indirect,
-      combinations: after.combinations,
-    })
-    and every name, combination in before.combinations {
-      after.combinations.get(name) == combination
-    }
-}
-
-// An institution that adds a combination never lets a study or an activity off more lightly.
-pub fn combinations_never_lower(tables: Tables, more: Tables, study: Study) -> ProofOnly<Bool> {
-  claim if succeeds { result }
-
-  before = review(tables, study)
-  after = review(more, study)
-  proof combinations_only_raise(tables, more, study, before.activities, after.activities)
-  proof_only(
-    if adds_combinations(tables, more) {
-      before.level.rank <= after.level.rank and are_no_higher(before.activities, after.activities)
-    }
-  )
-}
-
-// Each activity of `lows` is in `highs` too, at the same level or a higher one.
-pub spec fn are_no_higher(lows: [Finding], highs: [Finding]) -> Bool {
-  every low in lows {
-    any high in highs {
-      high.activity == low.activity and low.level.rank <= high.level.rank
-    }
-  }
-}

@@ -90,15 +90,10 @@ pub spec fn is_level_for(
   findings: [Finding],
   level: Level,
 ) -> Bool {
-  if lists_some(tables.fields, study, other) and is_assessed(tables, other, findings) {
+  if lists_some(tables.fields, study, other) and levels.is_assessed(tables, other, findings) {
     levels.study_level(other, findings).rank <= level.rank
       and if lists_all(tables.fields, study, other) { levels.study_level(other, findings) == level }
   }
-}
-
-pub spec fn is_assessed(tables: Tables, study: Study, findings: [Finding]) -> Bool {
-  findings.map(finding => finding.activity) == study.activities.keys()
-    and every finding in findings { levels.is_right(tables, study, finding) }
 }
 
 // Gives them in the order of the study's files.
@@ -144,7 +139,7 @@ pub fn level_if_listed(
   files: [UnlistedFile],
 ) -> Level {
   proved require identity.is_exact(tables.fields, study.files, reach)
-  proved require is_assessed(tables, study, findings)
+  proved require levels.is_assessed(tables, study, findings)
   proved require study.is_all_reviewed(tables.fields) and are_right(tables.fields, study, files)
 
   claim is_level_if_listed(tables, study, result)

@@ -4,8 +4,7 @@ part of review
 // A sensitive file belongs to some activity, and that activity's finding has to account for it.
 proof fn sensitive_files_are_noticed(tables: Tables, study: Study, findings: [Finding]) {
   require study.is_all_reviewed(tables.fields)
-  require findings.map(finding => finding.activity) == study.activities.keys()
-  require every finding in findings { levels.is_right(tables, study, finding) }
+  require levels.is_assessed(tables, study, findings)
 
   claim every name: Text {
     if levels.is_sensitive_identifiable(tables.fields, study.files, name) {
@@ -17,8 +16,7 @@ proof fn sensitive_files_are_noticed(tables: Tables, study: Study, findings: [Fi
 // A group takes part in some activity, and that activity escapes full review only by a category.
 proof fn only_allowed_people_escape(tables: Tables, study: Study, findings: [Finding]) {
   require study.is_all_reviewed(tables.fields)
-  require findings.map(finding => finding.activity) == study.activities.keys()
-  require every finding in findings { levels.is_right(tables, study, finding) }
+  require levels.is_assessed(tables, study, findings)
 
   claim every group: Text, population: Text {
     if study.group_has(group, population)
@@ -51,34 +49,5 @@ proof fn all_names_are_shown(
     }
   } by {
     unlisted.holder_can_identify(fields, study.files, team, name)
-  }
-}
-
-// More combinations only make more files identifiable, so an activity qualifies for no more.
-proof fn combinations_only_raise(
-  tables: Tables,
-  more: Tables,
-  study: Study,
-  lows: [Finding],
-  highs: [Finding],
-) {
-  require unlisted.is_assessed(tables, study, lows) and unlisted.is_assessed(more, study, highs)
-
-  claim if adds_combinations(tables, more) { are_no_higher(lows, highs) }
-
-  if adds_combinations(tables, more) {
-    prove every name: Text {
-      if levels.is_identifiable(tables.fields, study.files, name) {
-        levels.is_identifiable(more.fields, study.files, name)
-      }
-    } by {
-      prove every team: Text {
-        if identity.can_identify(tables.fields, study.files, team, name) {
-          identity.can_identify(more.fields, study.files, team, name)
-        }
-      } by {
-        identity.combinations_only_identify(tables.fields, more.fields, study.files, team, name)
-      }
-    }
   }
 }

@@ -73,7 +73,7 @@ proof fn one_exposes_as_much_as_any(fields: Fields, study: Study, low: Study, hi
 
 proof fn level_rises(tables: Tables, low: Study, lows: [Finding], high: Study, highs: [Finding]) {
   require is_no_more_exposed(tables.fields, low, high) and low.funder_level == high.funder_level
-  require is_assessed(tables, low, lows) and is_assessed(tables, high, highs)
+  require levels.is_assessed(tables, low, lows) and levels.is_assessed(tables, high, highs)
 
   claim levels.study_level(low, lows).rank <= levels.study_level(high, highs).rank
 
@@ -97,11 +97,12 @@ proof fn one_does_for_all(
   others: [Finding],
 ) {
   require study.is_all_reviewed(tables.fields)
-  require each_lists_one(tables.fields, study, listed) and is_assessed(tables, listed, findings)
+  require each_lists_one(tables.fields, study, listed)
+    and levels.is_assessed(tables, listed, findings)
 
   claim is_level_for(tables, study, other, others, levels.study_level(listed, findings))
 
-  if lists_some(tables.fields, study, other) and is_assessed(tables, other, others) {
+  if lists_some(tables.fields, study, other) and levels.is_assessed(tables, other, others) {
     // No listing exposes more than `listed` does.
     one_exposes_as_much_as_any(tables.fields, study, other, listed)
     level_rises(tables, other, others, listed, findings)
@@ -114,7 +115,8 @@ proof fn one_does_for_all(
 
 proof fn gives_level_if_listed(tables: Tables, study: Study, listed: Study, findings: [Finding]) {
   require study.is_all_reviewed(tables.fields)
-  require each_lists_one(tables.fields, study, listed) and is_assessed(tables, listed, findings)
+  require each_lists_one(tables.fields, study, listed)
+    and levels.is_assessed(tables, listed, findings)
 
   claim is_level_if_listed(tables, study, levels.study_level(listed, findings))
 

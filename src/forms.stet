@@ -54,6 +54,18 @@ pub spec fn is_right(
   }
 }
 
+// Every group is listed, with just the forms that it needs.
+pub spec fn are_right(
+  tables: Tables,
+  study: Study,
+  findings: [Finding],
+  level: Level,
+  entries: [GroupForms],
+) -> Bool {
+  entries.map(entry => entry.group) == study.groups.keys()
+    and every entry in entries { is_right(tables, study, findings, level, entry) }
+}
+
 // Lists the groups in the study's order, and each group's forms in the tables' order. `level` is
 // that of the whole study.
 pub fn required(
@@ -62,8 +74,7 @@ pub fn required(
   findings: [Finding],
   level: Level,
 ) -> List<GroupForms> {
-  claim result.map(entry => entry.group) == study.groups.keys()
-  claim every entry in result { is_right(tables, study, findings, level, entry) }
+  claim are_right(tables, study, findings, level, result)
 
   study.groups.keys().map(group => forms_for(tables, study, findings, level, group))
 }

@@ -27,6 +27,9 @@ type Approach =
   | remove_sensitive_fields
   | narrow_activities
 
+// The rule for a redesign: it's the study with its changes applied. Its level is lower, and is
+// worked out just as a review's is. It drops no activity that it could keep, and gives no answers
+// away.
 pub spec fn is_right(tables: Tables, study: Study, redesign: Redesign) -> Bool {
   identical(redesign.study, changes.apply(tables.fields, study, redesign.changes))
     and redesign.level == levels.level_of(tables, redesign.study)
@@ -35,6 +38,10 @@ pub spec fn is_right(tables: Tables, study: Study, redesign: Redesign) -> Bool {
     and (if study.funder_level is some(asked) { asked.rank <= redesign.level.rank })
     and drops_only_what_it_must(tables, study, redesign.level, redesign.study)
     and keeps_answers_with_their_teams(tables.fields, study, redesign.study)
+}
+
+pub spec fn are_few(found: [Redesign]) -> Bool {
+  every level: Level { found.count(redesign => redesign.level == level) <= 5 }
 }
 
 pub spec fn drops_only_what_it_must(
@@ -79,7 +86,7 @@ pub spec fn keeps_answers_with_their_teams(fields: Fields, study: Study, revised
 // change of design alters an award, so none goes below the funder's level.
 pub fn suggest(tables: Tables, study: Study) -> List<Redesign> {
   claim every redesign in result { is_right(tables, study, redesign) }
-  claim every level: Level { result.count(redesign => redesign.level == level) <= 5 }
+  claim are_few(result)
 
   findings = levels.assess(tables, study, identity.find_reach(tables.fields, study.files))
   current = levels.study_level(study, findings)

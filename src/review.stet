@@ -1,4 +1,5 @@
-// The library's entry point: reviews a study by an institution's tables.
+// Puts a study's review together from what the other modules find, and claims the rules for the
+// whole of it. Other projects reach it through review_level.stet.
 import json { Json }
 import ./connections { Connection }
 import ./forms { GroupForms }
@@ -26,8 +27,101 @@ pub data Review {
 
 pub Review is Json
 
-// Every holder of a file that has names or a whole combination is shown with that file: in a
-// connection if an activity lists it, and otherwise among the unlisted files.
+// Fails if the tables or the study have a mistake in them.
+pub fn review(tables: Tables, study: Study) -> Review {
+  // A faulty description gets no level, and no other is refused.
+  claim succeeds == (tables.is_valid() and study.is_valid(tables))
+
+  // Each part of the review follows its rule.
+  claim if succeeds {
+    has_right_levels(tables, study, result)
+      and result.level == levels.level_of(tables, study)
+      and follows_funder(study, result)
+      and connections.are_right(tables.fields, study, result.connections)
+      and unlisted.are_right(tables.fields, study, result.unlisted_names)
+      and unlisted.is_level_if_listed(tables, study, result.level_if_listed)
+      and forms.are_right(tables, study, result.activities, result.level, result.consent)
+      and (every redesign in result.redesigns { redesigns.is_right(tables, study, redesign) })
+      and redesigns.are_few(result.redesigns)
+  }
+
+  // Whatever those rules say, the people in the study are protected in these ways.
+  claim if succeeds {
+    notices_sensitive_answers(tables.fields, study, result.activities)
+      and shows_all_names(tables.fields, study, result.connections, result.unlisted_names)
+      and lets_off_only_allowed_people(tables, study, result.level)
+      and respects_max_exposure(tables, result.activities)
+  }
+
+  tables.check()
+  study.check(tables)
+
+  reach = identity.find_reach(tables.fields, study.files)
+  findings = levels.assess(tables, study, reach)
+  level = levels.study_level(study, findings)
+  connected = connections.find_all(tables.fields, study, reach)
+  unlisted_names = unlisted.files_of_names(tables.fields, study)
+  proof sensitive_files_are_noticed(tables, study, findings)
+  proof all_names_are_shown(tables.fields, study, connected, unlisted_names)
+  proof only_allowed_people_escape(tables, study, findings)
+  proof only_safe_data_qualifies(tables, study, findings)
+  Review {
+    title: study.title,
+    level,
+    funder_level: study.funder_level,
+    connections: connected,
+    level_if_listed: unlisted.level_if_listed(tables, study, reach, findings, unlisted_names),
+    unlisted_names,
+    activities: findings,
+    consent: forms.required(tables, study, findings, level),
+    redesigns: redesigns.suggest(tables, study),
+  }
+}
+
+// Every activity is assessed by the rules, and none is above the study's level. The code compares
+// ranks, so this also says what that means for the levels by name.
+pub spec fn has_right_levels(tables: Tables, study: Study, found: Review) -> Bool {
+  levels.is_assessed(tables, study, found.activities) and every finding in found.activities {
+    finding.level.rank <= found.level.rank
+      and (if found.level is :exempt { finding.level is :exempt })
+      and if finding.level is :full { found.level is :full }
+  }
+}
+
+// The funder's level is given as it is, and nothing in the review goes below it or changes it.
+// Either it's the study's level, and there are no redesigns, or some activity's level is.
+pub spec fn follows_funder(study: Study, found: Review) -> Bool {
+  found.funder_level == study.funder_level
+    and honors_award(study, found.level)
+    and honors_award(study, found.level_if_listed)
+    and (every redesign in found.redesigns {
+      honors_award(study, redesign.level) and redesign.study.funder_level == study.funder_level
+    })
+    and if study.funder_level == found.level {
+      found.redesigns.is_empty()
+    } else {
+      any finding in found.activities { finding.level == found.level }
+    }
+}
+
+// The level is at least what the funder asks for, both by its rank and by its name.
+pub spec fn honors_award(study: Study, level: Level) -> Bool {
+  (if study.funder_level is some(asked) { asked.rank <= level.rank })
+    and (if study.funder_level == Level.full { level is :full })
+    and if study.funder_level == Level.limited { level is not :exempt }
+}
+
+// Sensitive answers that a team can tie to names never go unnoticed, whichever file they're in.
+pub spec fn notices_sensitive_answers(fields: Fields, study: Study, findings: [Finding]) -> Bool {
+  every name: Text {
+    if levels.is_sensitive_identifiable(fields, study.files, name) {
+      any finding in findings { finding.exposure is :sensitive_identifiable }
+    }
+  }
+}
+
+// Nobody holds names that the office can't see. Every holder of a file of names is shown with that
+// file: in a connection if an activity lists it, and otherwise among the unlisted files.
 pub spec fn shows_all_names(
   fields: Fields,
   study: Study,
@@ -48,140 +142,26 @@ pub spec fn shows_all_names(
   }
 }
 
-pub spec fn honors_award(study: Study, level: Level) -> Bool {
-  (if study.funder_level == Level.full { level is :full })
-    and if study.funder_level == Level.limited { level is not :exempt }
+// People whom no category allows are never studied without a full review.
+pub spec fn lets_off_only_allowed_people(tables: Tables, study: Study, level: Level) -> Bool {
+  every group: Text, population: Text {
+    if study.group_has(group, population) and level is not :full {
+      any _, category in tables.categories { category.populations.has(population) }
+    }
+  }
 }
 
-// Fails if the tables or the study have a mistake in them.
-pub fn review(tables: Tables, study: Study) -> Review {
-  // A faulty description gets no level, and no other is refused.
-  claim succeeds == (tables.is_valid() and study.is_valid(tables))
-
-  // Every activity is assessed by the rules, and the study's level is the highest of theirs and the
-  // funder's.
-  claim if succeeds {
-    result.activities.map(finding => finding.activity) == study.activities.keys()
-      and (every finding in result.activities { levels.is_right(tables, study, finding) })
-      and (every finding in result.activities { finding.level.rank <= result.level.rank })
-      and (if study.funder_level is some(asked) { asked.rank <= result.level.rank })
-      and (study.funder_level == result.level
-        or any finding in result.activities { finding.level == result.level })
-  }
-
-  // It says just who can connect which answers to names, and how.
-  claim if succeeds {
-    connections.are_right(tables.fields, study, result.connections)
-  }
-
-  // It says just which files of names no activity lists, and what listing them would do.
-  claim if succeeds {
-    unlisted.are_right(tables.fields, study, result.unlisted_names)
-      and unlisted.is_level_if_listed(tables, study, result.level_if_listed)
-  }
-
-  // Every group is listed, with each form that it needs exactly once.
-  claim if succeeds {
-    result.consent.map(entry => entry.group) == study.groups.keys()
-      and every entry in result.consent {
-        forms.is_right(tables, study, result.activities, result.level, entry)
-      }
-  }
-
-  // A redesign is the study with its changes applied. Its level is lower, and is worked out just
-  // as this review's is. It drops no activity that it could keep, and gives no answers away.
-  claim if succeeds {
-    result.level == levels.level_of(tables, study)
-      and every redesign in result.redesigns { redesigns.is_right(tables, study, redesign) }
-  }
-
-  claim if succeeds {
-    every level: Level {
-      result.redesigns.count(redesign => redesign.level == level) <= 5
-    }
-  }
-
-  // The award is given as it is, and no redesign gets round it. Where it sets the level, there are
-  // none.
-  claim if succeeds {
-    result.funder_level == study.funder_level
-      and (every redesign in result.redesigns { redesign.study.funder_level == study.funder_level })
-      and if study.funder_level == result.level { result.redesigns.is_empty() }
-  }
-
-  // Sensitive answers that a team can tie to names never go unnoticed, whichever file they're in.
-  claim if succeeds {
-    every name: Text {
-      if levels.is_sensitive_identifiable(tables.fields, study.files, name) {
-        any finding in result.activities { finding.exposure is :sensitive_identifiable }
+// No activity qualifies for a category that's meant for safer data than its own. This names the
+// exposures, where the code compares their ranks.
+pub spec fn respects_max_exposure(tables: Tables, findings: [Finding]) -> Bool {
+  every finding in findings {
+    every tested in finding.tests {
+      if tested.unmet is none and tables.categories.get(tested.category) is some(category) {
+        (if category.max_exposure is :deidentified { finding.exposure is :deidentified })
+          and if finding.exposure is :sensitive_identifiable {
+            category.max_exposure is :sensitive_identifiable
+          }
       }
     }
-  }
-
-  // Nobody holds names that the office can't see, whichever file they're in.
-  claim if succeeds {
-    shows_all_names(tables.fields, study, result.connections, result.unlisted_names)
-  }
-
-  // People whom no category allows are never studied without a full review.
-  claim if succeeds {
-    every group: Text, population: Text {
-      if study.group_has(group, population) and result.level is not :full {
-        any _, category in tables.categories { category.populations.has(population) }
-      }
-    }
-  }
-
-  // The claims above compare ranks, as the code does, so these three name the levels and exposures.
-  // A study is only exempt if every activity is, and one that needs full review is enough.
-  claim if succeeds {
-    every finding in result.activities {
-      (if result.level is :exempt { finding.level is :exempt })
-        and if finding.level is :full { result.level is :full }
-    }
-  }
-
-  // No level that the office is shown could break the terms of the award.
-  claim if succeeds {
-    honors_award(study, result.level)
-      and honors_award(study, result.level_if_listed)
-      and every redesign in result.redesigns { honors_award(study, redesign.level) }
-  }
-
-  // No activity qualifies for a category that's meant for safer data than its own.
-  claim if succeeds {
-    every finding in result.activities {
-      every tested in finding.tests {
-        if tested.unmet is none and tables.categories.get(tested.category) is some(category) {
-          (if category.max_exposure is :deidentified { finding.exposure is :deidentified })
-            and if finding.exposure is :sensitive_identifiable {
-              category.max_exposure is :sensitive_identifiable
-            }
-        }
-      }
-    }
-  }
-
-  tables.check()
-  study.check(tables)
-
-  reach = identity.find_reach(tables.fields, study.files)
-  findings = levels.assess(tables, study, reach)
-  level = levels.study_level(study, findings)
-  connected = connections.find_all(tables.fields, study, reach)
-  unlisted_names = unlisted.files_of_names(tables.fields, study)
-  proof sensitive_files_are_noticed(tables, study, findings)
-  proof only_allowed_people_escape(tables, study, findings)
-  proof all_names_are_shown(tables.fields, study, connected, unlisted_names)
-  Review {
-    title: study.title,
-    level,
-    funder_level: study.funder_level,
-    connections: connected,
-    level_if_listed: unlisted.level_if_listed(tables, study, reach, findings, unlisted_names),
-    unlisted_names,
-    activities: findings,
-    consent: forms.required(tables, study, findings, level),
-    redesigns: redesigns.suggest(tables, study),
   }
 }

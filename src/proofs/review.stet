@@ -6,11 +6,7 @@ proof fn sensitive_files_are_noticed(tables: Tables, study: Study, findings: [Fi
   require study.is_all_reviewed(tables.fields)
   require levels.is_assessed(tables, study, findings)
 
-  claim every name: Text {
-    if levels.is_sensitive_identifiable(tables.fields, study.files, name) {
-      any finding in findings { finding.exposure is :sensitive_identifiable }
-    }
-  }
+  claim notices_sensitive_answers(tables.fields, study, findings)
 }
 
 // A group takes part in some activity, and that activity escapes full review only by a category.
@@ -50,4 +46,11 @@ proof fn all_names_are_shown(
   } by {
     unlisted.holder_can_identify(fields, study.files, team, name)
   }
+}
+
+// A right verdict compares the ranks of the exposures, and those are in order of harm.
+proof fn only_safe_data_qualifies(tables: Tables, study: Study, findings: [Finding]) {
+  require levels.is_assessed(tables, study, findings)
+
+  claim respects_max_exposure(tables, findings)
 }

@@ -94,9 +94,13 @@ pub fn suggest(tables: Tables, study: Study) -> List<Redesign> {
   var found = List<Redesign>()
   for target in reverse Level.all {
     invariant every redesign in found { is_right(tables, study, redesign) }
+    invariant are_few(found)
 
     if target.rank >= current.rank or not study.funder_allows(target) { continue }
     for listed in ways_to_reach(tables, study, findings, target) {
+      invariant every redesign in found { is_right(tables, study, redesign) }
+      invariant are_few(found)
+
       if found.any(earlier => Set.of(earlier.changes) == Set.of(listed)) { continue }
       redesign = carry_out(tables, study, listed, target)
 
@@ -127,17 +131,26 @@ fn ways_to_reach(
   // A file whose answers go with a dropped activity is then a key like any other.
   remaining = changes.apply(tables.fields, study, drops)
   reach = identity.find_reach(tables.fields, remaining.files)
-  Approach.all.map(approach => {
+  var ways = List<List<Change>>()
+  for approach in Approach.all {
+    invariant every listed in ways { is_fair(tables, study, target, listed) }
+
     proposed = activity_changes(tables, study, findings, target, approach)
       + data_changes(tables.fields, remaining, reach, approach)
-    listed =
-      in_listed_order(study, drops + pruning.only_needed(tables, remaining, proposed, target))
-    proof chosen_changes_are_fair(tables, study, target, drops, remaining, reach, listed)
-    listed
-  })
+    needed = pruning.only_needed(tables, remaining, proposed, target)
+    listed = in_listed_order(study, drops, needed)
+    proof chosen_changes_are_fair(tables, study, target, Set.of(drops), remaining, reach, listed)
+    ways.push(listed)
+  }
+
+  ways
 }
 
 fn carry_out(tables: Tables, study: Study, listed: [Change], target: Level) -> Redesign {
+  proved require is_fair(tables, study, target, listed)
+
+  claim if target.rank < levels.level_of(tables, study).rank { is_right(tables, study, result) }
+
   revised = changes.apply(tables.fields, study, listed)
   level = levels.level_of(tables, revised)
   if level.rank > target.rank { panic("the changes were chosen to reach the target") }
@@ -145,8 +158,12 @@ fn carry_out(tables: Tables, study: Study, listed: [Change], target: Level) -> R
 }
 
 // The changes to activities come first, in the study's order. The rest stay as they were proposed.
-fn in_listed_order(study: Study, unordered: [Change]) -> List<Change> {
-  unordered.sorted_by(change => match change {
+fn in_listed_order(study: Study, drops: [Change], needed: [Change]) -> List<Change> {
+  claim every change: Change {
+    result.has(change) == (drops.has(change) or needed.has(change))
+  }
+
+  (drops + needed).sorted_by(change => match change {
     :drop_activity(whole) => place_of(study, whole.activity)
     :exclude_group(part) | :remove_feature(part) => place_of(study, part.activity)
     :remove_holder(_) | :remove_code(_) | :remove_field(_) => study.activities.size
@@ -168,11 +185,21 @@ fn drops_for(tables: Tables, study: Study, findings: [Finding], target: Level) -
     change is :drop_activity(whole) and not could_keep(tables, study, whole.activity, target)
   }
 
-  findings
-    .filter(finding => {
-      finding.level.rank > target.rank and fits_for(tables, study, finding, target).is_empty()
-    })
-    .map(finding => Change.drop_activity(WholeActivity { activity: finding.activity }))
+  var drops = List<Change>()
+  for at, finding in findings {
+    invariant drops.size <= at
+      and (drops.size < at)
+        == any done in findings[..at] { could_keep(tables, study, done.activity, target) }
+    invariant every change in drops {
+      change is :drop_activity(whole) and not could_keep(tables, study, whole.activity, target)
+    }
+
+    if finding.level.rank > target.rank and fits_for(tables, study, finding, target).is_empty() {
+      drops.push(:drop_activity(WholeActivity { activity: finding.activity }))
+    }
+  }
+
+  drops
 }
 
 // Fits each activity that's above the target to a category, apart from its data. One that fits none
@@ -208,6 +235,8 @@ type Fit { excluded: List<Change>, removed: List<Change>, needs_data_changes: Bo
 
 // Gives a fit for each category at the target or below that could take the activity.
 fn fits_for(tables: Tables, study: Study, finding: Finding, target: Level) -> List<Fit> {
+  claim result.is_empty() == not could_keep(tables, study, finding.activity, target)
+
   tables.categories.filter_map((_, category) => {
     if category.level.rank > target.rank { return none }
     fit(study, finding, category)

@@ -7,12 +7,16 @@ part of redesigns
 spec fn is_fair(tables: Tables, study: Study, target: Level, listed: [Change]) -> Bool {
   opaque
 
-  every revised: Study {
-    if changes.are_made(tables.fields, study, Set.of(listed), revised) {
+  every made: Set<Change>, revised: Study {
+    if has_just(made, listed) and changes.are_made(tables.fields, study, made, revised) {
       drops_only_what_it_must(tables, study, target, revised)
         and keeps_answers_with_their_teams(tables.fields, study, revised)
     }
   }
+}
+
+spec fn has_just(made: Set<Change>, listed: [Change]) -> Bool {
+  every change: Change { made.has(change) == listed.has(change) }
 }
 
 spec fn is_fair_to_activities(tables: Tables, study: Study, target: Level, change: Change) -> Bool {
@@ -38,7 +42,7 @@ proof fn chosen_changes_are_fair(
   tables: Tables,
   study: Study,
   target: Level,
-  drops: [Change],
+  drops: Set<Change>,
   remaining: Study,
   reach: Reach,
   listed: [Change],
@@ -47,19 +51,19 @@ proof fn chosen_changes_are_fair(
   require every change in drops { change is :drop_activity(_) and listed.has(change) }
   require every change in listed { is_fair_to_activities(tables, study, target, change) }
   require every change in listed { is_fair_to_answers(tables.fields, remaining, reach, change) }
-  require changes.are_made(tables.fields, study, Set.of(drops), remaining)
+  require changes.are_made(tables.fields, study, drops, remaining)
 
   claim is_fair(tables, study, target, listed)
 
-  prove every revised: Study {
-    if changes.are_made(tables.fields, study, Set.of(listed), revised) {
+  prove every made: Set<Change>, revised: Study {
+    if has_just(made, listed) and changes.are_made(tables.fields, study, made, revised) {
       drops_only_what_it_must(tables, study, target, revised)
         and keeps_answers_with_their_teams(tables.fields, study, revised)
     }
   } by {
-    if changes.are_made(tables.fields, study, Set.of(listed), revised) {
-      fair_changes_keep_activities(tables, study, target, listed, revised)
-      fair_changes_keep_answers(tables.fields, study, drops, remaining, reach, listed, revised)
+    if has_just(made, listed) and changes.are_made(tables.fields, study, made, revised) {
+      fair_changes_keep_activities(tables, study, target, made, revised)
+      fair_changes_keep_answers(tables.fields, study, drops, remaining, reach, made, revised)
     }
   }
 }
@@ -68,12 +72,12 @@ proof fn fair_changes_keep_activities(
   tables: Tables,
   study: Study,
   target: Level,
-  listed: [Change],
+  made: Set<Change>,
   revised: Study,
 ) {
   require any name: Text { could_keep(tables, study, name, target) }
-  require every change in listed { is_fair_to_activities(tables, study, target, change) }
-  require changes.are_made(tables.fields, study, Set.of(listed), revised)
+  require every change in made { is_fair_to_activities(tables, study, target, change) }
+  require changes.are_made(tables.fields, study, made, revised)
 
   claim drops_only_what_it_must(tables, study, target, revised)
 }
@@ -83,21 +87,20 @@ proof fn fair_changes_keep_activities(
 proof fn fair_changes_keep_answers(
   fields: Fields,
   study: Study,
-  drops: [Change],
+  drops: Set<Change>,
   remaining: Study,
   reach: Reach,
-  listed: [Change],
+  made: Set<Change>,
   revised: Study,
 ) {
-  require every change in drops { change is :drop_activity(_) and listed.has(change) }
-  require every change in listed { is_fair_to_answers(fields, remaining, reach, change) }
-  require changes.are_made(fields, study, Set.of(drops), remaining)
-  require changes.are_made(fields, study, Set.of(listed), revised)
+  require every change in drops { change is :drop_activity(_) and made.has(change) }
+  require every change in made { is_fair_to_answers(fields, remaining, reach, change) }
+  require changes.are_made(fields, study, drops, remaining)
+  require changes.are_made(fields, study, made, revised)
 
   claim keeps_answers_with_their_teams(fields, study, revised)
 
-  made = Set.of(listed)
-  more_drops_list_no_more(study, Set.of(drops), remaining, made, revised)
+  more_drops_list_no_more(study, drops, remaining, made, revised)
   prove every name, after in revised.files {
     if after.has_answers(fields) {
       revised.uses_file(name) and study.files[name].has_answers(fields)
@@ -122,7 +125,7 @@ proof fn fair_changes_keep_answers(
       answers_keep_a_holder(
         fields,
         study.teams,
-        Set.of(drops),
+        drops,
         made,
         reach,
         name,

@@ -38,26 +38,43 @@ const dotless_i = '\u{131}'
 const dot_above = '\u{307}'
 const blank_braille = '\u{2800}'
 
-// Two names of one kind look alike if they have the same key here. It leaves out case, invisible
-// characters and the kind and amount of space, any of which pasted text can change unnoticed. A
-// second spelling of a team or a code would cut a chain of links, so theirs has only their letters
-// and digits.
+// Two names of one kind look alike if they have the same look. A second spelling of a team or a
+// code would cut a chain of links, so their looks leave out more than those of other names do.
 pub fn look_of(kind: Kind, name: Str) -> Text {
+  plain = with_one_letter_i(folded(name))
+  if kind is :team | :code { letters_and_digits(plain) } else { plain }
+}
+
+// Leaves out case, invisible characters and the kind and amount of space, any of which pasted text
+// can change unnoticed. Each accent becomes a character of its own, which follows its base.
+fn folded(name: Str) -> Text {
   visible = Text.from_chars(name.char_list().filter(c => not is_invisible(c)))
-  folded = unicode.name_key(unicode.words(visible).join(" "))
+  unicode.nfd(unicode.name_key(unicode.words(visible).join(" ")))
+}
 
-  // In this form an accent is a character of its own, which follows its base.
-  var key = "", base = ' '
-  for c in unicode.nfd(folded).chars {
-    if not is_accent(c) { base = c }
-    if kind is :team | :code and not (unicode.is_letter(base) or unicode.is_digit(c)) { continue }
+// Turkish pairs the cases of i differently, so it's the same letter with or without its dot.
+fn with_one_letter_i(take name: Text) -> Text {
+  if name.is_ascii() { return name }
 
-    // Turkish pairs the cases of i differently, so it's the same letter with or without its dot.
-    if c == dot_above and (base == 'i' or base == dotless_i) { continue }
-    key.push_char(if c == dotless_i { 'i' } else { c })
+  var kept = "", is_on_i = false
+  for c in name.chars {
+    letter = if c == dotless_i { 'i' } else { c }
+    if not is_accent(letter) { is_on_i = letter == 'i' }
+    if not (is_on_i and letter == dot_above) { kept.push_char(letter) }
   }
 
-  key
+  kept
+}
+
+// An accent stays only if it's on a letter.
+fn letters_and_digits(name: Str) -> Text {
+  var kept = "", is_on_letter = false
+  for c in name.chars {
+    if not is_accent(c) { is_on_letter = unicode.is_letter(c) }
+    if is_on_letter or unicode.is_digit(c) { kept.push_char(c) }
+  }
+
+  kept
 }
 
 fn is_invisible(c: Char) -> Bool {
@@ -85,13 +102,13 @@ pub fn check_declared(kind: Kind, names: [Text]) {
 
   var spellings = Map<Text, Text>()
   for at, name in names {
-    invariant every key: Text {
-      spellings.has(key) == any earlier in names[..at] { look_of(kind, earlier) == key }
+    invariant every look: Text {
+      spellings.has(look) == any earlier in names[..at] { look_of(kind, earlier) == look }
     }
 
-    key = look_of(kind, name)
-    if key.is_empty() { fail NameError.blank(kind) }
-    if spellings.put(key, name) is some(first) { fail NameError.look_alike(kind, first, name) }
+    look = look_of(kind, name)
+    if look.is_empty() { fail NameError.blank(kind) }
+    if spellings.put(look, name) is some(first) { fail NameError.look_alike(kind, first, name) }
   }
 }
 

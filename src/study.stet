@@ -151,9 +151,9 @@ fn Study.check_declarations(self, tables: Tables) {
   names.check_declared(:activity, @activities.keys())
 
   // A code such as "email" would hide that a file names people.
-  field_keys = Set.of(tables.fields.all().map(field => names.look_of(:code, field)))
+  field_looks = Set.of(tables.fields.all().map(field => names.look_of(:code, field)))
   for code in @codes {
-    if field_keys.has(names.look_of(:code, code)) { fail StudyError.code_is_a_field(code) }
+    if field_looks.has(names.look_of(:code, code)) { fail StudyError.code_is_a_field(code) }
   }
 }
 

@@ -134,59 +134,9 @@ pub fn apply(fields: Fields, study: Study, changes: [Change]) -> Study {
   used_groups = revised.used_groups()
   revised.groups.retain((name, _) => used_groups.has(name))
 
-  used_files = revised.used_files()
-  var team_keys = Set.of(study.teams.map(team => names.look_of(:team, team)))
-  for file, parts in study.files {
-    invariant revised.teams.has_all(study.teams)
-    invariant every team in study.teams { team_keys.has(names.look_of(:team, team)) }
-    invariant every name, before in study.files {
-      revised.files.has(name)
-        == (not _rest.has(name) and (used_files.has(name) or not is_just_answers(fields, before)))
-    }
-
-    invariant every name, after in revised.files {
-      study.files.get(name) is some(before)
-        and are_changed_contents(fields, asked, name, used_files.has(name), before, after)
-        and are_changed_holders(study.teams, asked, name, before.holders, after.holders)
-    }
-
-    // Answers go with the last activity that lists them, but the rest of their file may be a key.
-    is_listed = used_files.has(file)
-    if not is_listed and goes_with_its_answers(fields, parts) { continue }
-
-    var holders = parts.holders.filter(name => not asked.has(:remove_holder(InFile { file, name })))
-
-    // A file that loses its last holder goes to a custodian of its own. One custodian for several
-    // files might be able to join them.
-    if holders.is_empty() {
-      custodian = take_unused_name(edit team_keys, "a new custodian of {file}")
-      revised.teams.add(custodian)
-      holders.add(custodian)
-    }
-
-    changed = File {
-      fields: parts.fields.filter(name => {
-        (is_listed or not fields.is_answer(name))
-          and not asked.has(:remove_field(InFile { file, name }))
-      }),
-      codes: parts.codes.filter(name => not asked.has(:remove_code(InFile { file, name }))),
-      holders,
-    }
-
-    prove are_changed_contents(fields, asked, file, is_listed, parts, changed)
-    prove are_changed_holders(study.teams, asked, file, parts.holders, changed.holders)
-    revised.files[file] = changed
-  }
-
+  revised.files =
+    changed_files(fields, study.files, revised.used_files(), asked, edit revised.teams)
   revised
-}
-
-fn goes_with_its_answers(fields: Fields, file: File) -> Bool {
-  claim result == is_just_answers(fields, file)
-
-  file.has_answers(fields)
-    and file.fields.all(field => fields.is_answer(field))
-    and file.codes.size < 2
 }
 
 fn change_activities(edit activities: Map<Text, Activity>, asked: Set<Change>) {
@@ -204,15 +154,111 @@ fn change_activity(activity: Text, edit parts: Activity, asked: Set<Change>) {
   parts.features.retain(name => not asked.has(:remove_feature(InActivity { activity, name })))
 }
 
-fn take_unused_name(edit taken_keys: Set<Text>, wanted: Str) -> Text {
-  claim not (old taken_keys).has(names.look_of(:team, result))
-  claim taken_keys.has_all(old taken_keys)
+// `listed` has the files that the remaining activities list. Any custodians are added to
+// `team_names`.
+fn changed_files(
+  fields: Fields,
+  files: Map<Text, File>,
+  listed: Set<Text>,
+  asked: Set<Change>,
+  edit team_names: Set<Text>,
+) -> Map<Text, File> {
+  claim team_names.has_all(old team_names)
+  claim every name, before in files {
+    result.has(name) == (listed.has(name) or not is_just_answers(fields, before))
+  }
 
-  var name = Text(wanted), number = 1
-  while not taken_keys.add(names.look_of(:team, name)) {
+  claim every name, after in result {
+    files.get(name) is some(before)
+      and are_changed_contents(fields, asked, name, listed.has(name), before, after)
+      and are_changed_holders(old team_names, asked, name, before.holders, after.holders)
+  }
+
+  var changed = Map<Text, File>(), teams = Teams.new(team_names)
+  for name, file in files {
+    invariant teams.has_looks_of(team_names) and teams.all.has_all(team_names)
+    invariant every other, before in files {
+      changed.has(other)
+        == (not _rest.has(other) and (listed.has(other) or not is_just_answers(fields, before)))
+    }
+
+    invariant every other, after in changed {
+      files.get(other) is some(before)
+        and are_changed_contents(fields, asked, other, listed.has(other), before, after)
+        and are_changed_holders(team_names, asked, other, before.holders, after.holders)
+    }
+
+    is_listed = listed.has(name)
+    if not is_listed and goes_with_its_answers(fields, file) { continue }
+    changed[name] = changed_file(fields, name, file, is_listed, asked, edit teams)
+  }
+
+  team_names = teams.all
+  changed
+}
+
+fn goes_with_its_answers(fields: Fields, file: File) -> Bool {
+  claim result == is_just_answers(fields, file)
+
+  file.has_answers(fields)
+    and file.fields.all(field => fields.is_answer(field))
+    and file.codes.size < 2
+}
+
+// Answers go with the last activity that lists them, but the rest of their file may be a key file.
+fn changed_file(
+  fields: Fields,
+  file: Text,
+  parts: File,
+  is_listed: Bool,
+  asked: Set<Change>,
+  edit teams: Teams,
+) -> File {
+  claim teams.looks.has_all(old teams.looks) and teams.all.has_all(old teams.all)
+  claim are_changed_contents(fields, asked, file, is_listed, parts, result)
+  claim every declared: Set<Text> {
+    if (old teams).has_looks_of(declared) {
+      are_changed_holders(declared, asked, file, parts.holders, result.holders)
+    }
+  }
+
+  var holders = parts.holders.filter(name => not asked.has(:remove_holder(InFile { file, name })))
+  if holders.is_empty() { holders.add(teams.add_custodian(file)) }
+
+  File {
+    fields: parts.fields.filter(name => {
+      (is_listed or not fields.is_answer(name))
+        and not asked.has(:remove_field(InFile { file, name }))
+    }),
+    codes: parts.codes.filter(name => not asked.has(:remove_code(InFile { file, name }))),
+    holders,
+  }
+}
+
+// The study's teams, and the custodians that have joined them.
+type Teams { all: Set<Text>, looks: Set<Text> }
+
+spec fn Teams.has_looks_of(self, some_teams: Set<Text>) -> Bool {
+  every team in some_teams { @looks.has(names.look_of(:team, team)) }
+}
+
+fn Teams.new(take all: Set<Text>) -> Teams {
+  Teams { looks: Set.of(all.map(team => names.look_of(:team, team))), all }
+}
+
+// Each file that loses its last holder gets a custodian of its own, since one custodian for several
+// files might be able to join them. Its name never looks like another team's.
+fn Teams.add_custodian(edit self, file: Str) -> Text {
+  claim not (old @looks).has(names.look_of(:team, result))
+  claim @looks.has_all(old @looks) and @all.has_all(old @all)
+
+  wanted = "a new custodian of {file}"
+  var name = wanted, number = 1
+  while not @looks.add(names.look_of(:team, name)) {
     number += 1
     name = "{wanted} ({number})"
   }
 
+  @all.add(name)
   name
 }

@@ -35,14 +35,19 @@ pub fn review(tables: Tables, study: Study) -> Review {
   // Each part of the review follows its rule.
   claim if succeeds {
     has_right_levels(tables, study, result)
-      and result.level == levels.level_of(tables, study)
       and follows_funder(study, result)
       and connections.are_right(tables.fields, study, result.connections)
       and unlisted.are_right(tables.fields, study, result.unlisted_names)
       and unlisted.is_level_if_listed(tables, study, result.level_if_listed)
       and forms.are_right(tables, study, result.activities, result.level, result.consent)
-      and (every redesign in result.redesigns { redesigns.is_right(tables, study, redesign) })
       and redesigns.are_few(result.redesigns)
+  }
+
+  // So does each redesign, whose level is worked out just as this review's is. This claim stands
+  // apart because it runs real code, and so has to assume that the code returns.
+  claim if succeeds {
+    result.level == levels.level_of(tables, study)
+      and every redesign in result.redesigns { redesigns.is_right(tables, study, redesign) }
   }
 
   // Whatever those rules say, the people in the study are protected in these ways.

@@ -48,7 +48,7 @@ test "a group leaves the study only with its last activity" {
   }
 }
 
-test "a dropped activity takes its own groups and answers with it, but leaves the keys" {
+test "a dropped activity takes its own groups and answers with it, but leaves the key files" {
   var study = samples.study()
   study.activities["mood diary"].files.add("roster")
   after = revised([:drop_activity(WholeActivity { activity: "mood diary" })], study)

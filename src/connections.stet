@@ -10,7 +10,7 @@ pub data Connection {
   team: Text,
   file: Text,
   sensitive_fields: List<Text>,
-  joins: List<Join>,                 // These are empty if the file itself has names.
+  joins: List<Join>,                 // These are empty if it has an identifying field itself.
   identifying_fields: List<Text>,    // These are in the file where the joins end.
   combination: Combination? = none,  // This is only given if the team can't reach names.
 }

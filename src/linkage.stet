@@ -1,4 +1,5 @@
-// Works out which teams can join which files to names, or to some other field.
+// Works out which teams can join which files to names, or to some other field. A key is
+// what joins two files: a code or a linking field that they both have.
 import ./study { File }
 import ./tables { Fields }
 
@@ -149,7 +150,7 @@ fn links_of_goal_files(fields: Fields, files: Map<Text, File>, goal: Goal) -> Li
 
 fn Goal.is_in(self, fields: Fields, file: File) -> Bool {
   match self {
-    :names => file.has_names(fields)
+    :names => file.has_identifying_field(fields)
     :field(field) => file.fields.has(field)
   }
 }
@@ -288,7 +289,7 @@ fn Link.joins(self) -> Size {
   if self is :joined(_, _, joins) { joins } else { 0 }
 }
 
-// What a file can be joined by. Identifying fields aren't needed, as a file with one has names.
+// What a file can be joined by. Identifying fields aren't needed, as a file with one needs no join.
 fn keys(fields: Fields, file: File) -> Set<Text> {
   claim every key: Text {
     result.has(key) == (file.codes.has(key) or (file.fields.has(key) and fields.linking.has(key)))

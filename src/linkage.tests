@@ -14,7 +14,7 @@ test "a team reaches names through a linking field and then a code" {
     ]
 }
 
-test "a file with names needs no join" {
+test "a file with an identifying field needs no join" {
   expect route_in(samples.study().files, "sleep lab", "roster") is some([])
 }
 

@@ -50,7 +50,7 @@ test "a team or a code can't be split in two by its spelling" {
     == `"pid" and "PID" look like the same code, so spell it one way`
 }
 
-test "a pasted no-break space can't split the team that holds both the key and the answers" {
+test "a pasted no-break space can't split the team that holds the key file and the answers" {
   var study = samples.study()
   study.teams.add("sleep\u{A0}lab")
   study.files["roster"].holders = Set.of(["sleep\u{A0}lab"])
@@ -65,7 +65,7 @@ fn with_roster_team(first: Str, second: Text) -> Study {
   study
 }
 
-test "the key can't be cut off from the answers by another spelling of its code" {
+test "the key file can't be cut off from the answers by another spelling of its code" {
   code: Text = each("participant id", "ParticipantID", "participant_id\u{7F}")
   var study = samples.study()
   study.codes.add(code)
@@ -73,7 +73,7 @@ test "the key can't be cut off from the answers by another spelling of its code"
   expect outcome(study) == refused_as_twins(:code, "participant_id", code)
 }
 
-test "the key can't be cut off from the answers by another spelling of its team" {
+test "the key file can't be cut off from the answers by another spelling of its team" {
   (first, second) = each(
     ("sleep lab", "sleep-lab"),
     ("sleep lab", "sleep lab\u{1}"),
@@ -114,7 +114,7 @@ test "a field can't pass as a code by its punctuation" {
   expect outcome(survey_with_code("student code")) == "exempt"
 }
 
-test "punctuation tells two keys apart, and each can have its own custodian" {
+test "punctuation tells two key files apart, and each can have its own custodian" {
   study = samples.drug_survey([
     ("answers", "drug_use", "pid"),
     ("HIV+", "name", "pid"),
@@ -284,13 +284,13 @@ test "a custodian never reads like one of the study's teams" (way: Disguise) {
 test "a revised study is accepted, however alike its custodians' files are" (
   ways: (Disguise, Disguise),
 ) {
-  keys = [
+  file_names = [
     disguised(:team, "key", ways.0) + "+",
     disguised(:team, "key", ways.1) + "-",
     Text("key 2"),
   ]
   var study = samples.drug_survey([("answers", "drug_use", "pid"), ("key", "name", "pid")])
-  for key in keys { study.files[key] = study.files["key"] }
+  for name in file_names { study.files[name] = study.files["key"] }
   redesigns = review_of(study).redesigns
   expect redesigns[0].study.teams.size == study.teams.size + 4
   for redesign in redesigns { expect review_of(redesign.study).level == redesign.level }

@@ -128,7 +128,7 @@ fn ways_to_reach(
   drops = drops_for(tables, study, findings, target)
   if drops.size == findings.size { return [] }
 
-  // A file whose answers go with a dropped activity is then a key like any other.
+  // A file whose answers go with a dropped activity is then a key file like any other.
   remaining = changes.apply(tables.fields, study, drops)
   reach = identity.find_reach(tables.fields, remaining.files)
   var ways = List<List<Change>>()
@@ -277,14 +277,14 @@ fn data_changes(fields: Fields, study: Study, reach: Reach, approach: Approach) 
     is_fair_to_answers(fields, study, reach, change) and change is not :drop_activity(_)
   }
 
-  // One change to a file with names often protects all the files that are joined to it. Next best
+  // One change to a file of names often protects all the files that are joined to it. Next best
   // is a file with part of a combination.
   combined = fields.combined()
   linked = study.files.keys()
     .filter(name => reach.exposes(fields, name, study.files[name]))
     .sorted_by(name => {
       file = study.files[name]
-      (not file.identifies_alone(fields), not file.fields.has_any(combined))
+      (not file.is_file_of_names(fields), not file.fields.has_any(combined))
     })
 
   preferred = linked.flat_map(name => {
@@ -303,7 +303,7 @@ fn data_changes(fields: Fields, study: Study, reach: Reach, approach: Approach) 
     + linked.flat_map(name => field_removals(name, study.files[name], combined))
 }
 
-// Takes the file from the teams that can identify it. Only a key can go to a custodian, since
+// Takes the file from the teams that can identify it. Only a key file can go to a custodian, since
 // answers are no use unless one of the study's own teams keeps them.
 fn separations(fields: Fields, name: Text, file: File, reach: Reach) -> List<Change> {
   claim every change in result {

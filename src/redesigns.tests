@@ -101,8 +101,8 @@ test "an activity that no category covers is dropped, unless it's the only one" 
   expect suggest(samples.tables(), study).is_empty()
 }
 
-test "a dropped activity's file is still a key, and the options for exempt review deal with it" {
-  study = samples.trial_with_key("name age_band")
+test "a dropped activity's file is still a key file, which the options for exempt review deal with" {
+  study = samples.trial_with_key_file("name age_band")
   expect ways_to(:limited, study) == ["drop trial"]
   expect ways_to(:exempt, study) == [
     "drop trial, enrolment -lab",
@@ -112,13 +112,13 @@ test "a dropped activity's file is still a key, and the options for exempt revie
   ]
 
   found = suggest(samples.tables(), study)
-  key = samples.trial_with_key("name")
-  expect found == suggest(samples.tables(), key)
-  expect found[0].study.files["enrolment"] == key.files["enrolment"]
+  no_answers = samples.trial_with_key_file("name")
+  expect found == suggest(samples.tables(), no_answers)
+  expect found[0].study.files["enrolment"] == no_answers.files["enrolment"]
 }
 
 test "a dropped activity leaves the answers that another activity lists" {
-  var study = samples.trial_with_key("name age_band")
+  var study = samples.trial_with_key_file("name age_band")
   study.activities["trial"].files.add("answers")
   expect ways_to(:limited, study) == ["drop trial"]
 
@@ -130,7 +130,7 @@ test "a dropped activity leaves the answers that another activity lists" {
 }
 
 test "a drop is listed among the other changes to activities, in the study's order" {
-  var study = samples.trial_with_key("name")
+  var study = samples.trial_with_key_file("name")
   study.activities["survey"].features.add("deception")
   study.activities["task"] = Activity { ..study.activities["survey"], files: Set() }
   expect ways_to(:exempt, study)[0]

@@ -545,7 +545,7 @@ test "the options stop at the level of a funder that asks for too little, and th
 }
 
 test "dropping a trial is the only option, if that reaches the funder's level" {
-  printed = report_for(samples.trial_with_key("name age_band"), :limited)
+  printed = report_for(samples.trial_with_key_file("name age_band"), :limited)
   expect printed.lines()[1..3] == [
     "Recommended review: full",
     "The funder asks for limited review, but the activities need more.",

@@ -129,7 +129,7 @@ pub fn survey_and_trial(files: [(Str, Str, Str)], listed: Str) -> Study {
   both
 }
 
-// The trial's only file is also the survey's key to names.
-pub fn trial_with_key(fields: Str) -> Study {
+// The trial's only file is also the survey's key file.
+pub fn trial_with_key_file(fields: Str) -> Study {
   survey_and_trial([("answers", "drug_use", "pid"), ("enrolment", fields, "pid")], "enrolment")
 }

@@ -48,11 +48,15 @@ pub StudyError is Shown {
   }
 }
 
-internal fn File.has_names(self, fields: Fields) -> Bool { @fields.has_any(fields.identifying) }
+internal fn File.has_identifying_field(self, fields: Fields) -> Bool {
+  @fields.has_any(fields.identifying)
+}
 
-// Whether it has names or a whole combination, so that anyone who holds it can identify it.
-internal fn File.identifies_alone(self, fields: Fields) -> Bool {
-  @has_names(fields) or fields.combinations.any((_, combination) => @has_whole(combination))
+// A file of names has an identifying field or a whole combination, so that anyone who holds it can
+// identify it.
+internal fn File.is_file_of_names(self, fields: Fields) -> Bool {
+  @has_identifying_field(fields)
+    or fields.combinations.any((_, combination) => @has_whole(combination))
 }
 
 internal fn File.has_whole(self, combination: [Text]) -> Bool {
@@ -61,8 +65,8 @@ internal fn File.has_whole(self, combination: [Text]) -> Bool {
 
 internal fn File.is_sensitive(self, fields: Fields) -> Bool { @fields.has_any(fields.sensitive) }
 
-// A file with no answers only has names, indirect fields and codes, as a key or a contact list
-// does.
+// A file with no answers only has names, indirect fields and codes, as a contact list does, or a
+// key file, which ties codes to names.
 internal fn File.has_answers(self, fields: Fields) -> Bool {
   claim result == any field in @fields { fields.sensitive.has(field) or fields.ordinary.has(field) }
 

@@ -1,5 +1,5 @@
-// Finds the files of names that no activity lists. They're ordinary, as keys and contact lists are,
-// but leaving one out of an activity can decide a study's level.
+// Finds the files of names that no activity lists. They're ordinary, as key files and contact lists
+// are, but leaving one out of an activity can decide a study's level.
 import ./identity { Reach }
 import ./levels { Finding }
 import ./linkage
@@ -109,7 +109,7 @@ pub fn files_of_names(fields: Fields, study: Study) -> List<UnlistedFile> {
         == if is_unlisted(fields, study, other) and not _rest.has(other) { 1 } else { 0 }
     }
 
-    if used_files.has(name) or not file.identifies_alone(fields) { continue }
+    if used_files.has(name) or not file.is_file_of_names(fields) { continue }
     found.push(UnlistedFile {
       file: name,
       holders: file.holders.keys(),

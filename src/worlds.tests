@@ -53,7 +53,11 @@ pub data ActivitySketch {
   shares_first_file: Bool,
 }
 
-pub data StudySketch { first: ActivitySketch, others: List<ActivitySketch>, keys: List<FileSketch> }
+pub data StudySketch {
+  first: ActivitySketch,
+  others: List<ActivitySketch>,
+  unlisted: List<FileSketch>,
+}
 
 // Builds a study that these tables accept. The activities are named a0, a1 and so on.
 pub fn study(sketch: StudySketch, tables: Tables) -> Study {
@@ -82,9 +86,9 @@ pub fn study(sketch: StudySketch, tables: Tables) -> Study {
 
   // These belong to no activity, so they can't have answers.
   answers = tables.fields.sensitive.union(tables.fields.ordinary)
-  for key in sketch.keys.first_items(3) {
-    fields = key.fields.filter(field => not answers.has(field.name))
-    file_sketches.push(FileSketch { ..key, fields })
+  for file in sketch.unlisted.first_items(3) {
+    fields = file.fields.filter(field => not answers.has(field.name))
+    file_sketches.push(FileSketch { ..file, fields })
   }
 
   Study {

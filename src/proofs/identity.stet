@@ -86,8 +86,8 @@ pub proof fn combinations_only_identify(
 ) {
   require identical(fields.identifying, more.identifying)
     and identical(fields.linking, more.linking)
-  require every key, combination in fields.combinations {
-    more.combinations.get(key) == combination
+  require every label, combination in fields.combinations {
+    more.combinations.get(label) == combination
   }
 
   claim if can_identify(fields, files, team, name) { can_identify(more, files, team, name) }

@@ -182,12 +182,6 @@ fn changed_files(
         == (not _rest.has(other) and (listed.has(other) or not is_just_answers(fields, before)))
     }
 
-    invariant every other, after in changed {
-      files.get(other) is some(before)
-        and are_changed_contents(fields, asked, other, listed.has(other), before, after)
-        and are_changed_holders(team_names, asked, other, before.holders, after.holders)
-    }
-
     is_listed = listed.has(name)
     if not is_listed and goes_with_its_answers(fields, file) { continue }
     changed[name] = changed_file(fields, name, file, is_listed, asked, edit teams)

@@ -48,7 +48,11 @@ pub fn look_of(kind: Kind, name: Str) -> Text {
 // Leaves out case, invisible characters and the kind and amount of space, any of which pasted text
 // can change unnoticed. Each accent becomes a character of its own, which follows its base.
 fn folded(name: Str) -> Text {
-  visible = Text.from_chars(name.char_list().filter(c => not is_invisible(c)))
+  var visible = ""
+  for c in name.chars {
+    if not is_invisible(c) { visible.push_char(c) }
+  }
+
   unicode.nfd(unicode.name_key(unicode.words(visible).join(" ")))
 }
 
@@ -59,7 +63,7 @@ fn with_one_letter_i(take name: Text) -> Text {
   var kept = "", is_on_i = false
   for c in name.chars {
     letter = if c == dotless_i { 'i' } else { c }
-    if not is_accent(letter) { is_on_i = letter == 'i' }
+    is_on_i = letter == 'i' or (is_on_i and is_accent(letter))
     if not (is_on_i and letter == dot_above) { kept.push_char(letter) }
   }
 
@@ -70,7 +74,7 @@ fn with_one_letter_i(take name: Text) -> Text {
 fn letters_and_digits(name: Str) -> Text {
   var kept = "", is_on_letter = false
   for c in name.chars {
-    if not is_accent(c) { is_on_letter = unicode.is_letter(c) }
+    is_on_letter = unicode.is_letter(c) or (is_on_letter and is_accent(c))
     if is_on_letter or unicode.is_digit(c) { kept.push_char(c) }
   }
 

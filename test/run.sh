@@ -5,6 +5,11 @@
 "$PROGRAM" "$examples/tables.json" "$examples/study.json" > report
 diff "$examples/report.txt" report
 
+# README.md shows how that report starts.
+sed -n '/^```text$/,/^```$/{/^```/!p;}' "$project/README.md" > shown
+[ -s shown ]
+head -n "$(wc -l < shown)" report | diff shown -
+
 code=0
 "$PROGRAM" "$examples/study.json" "$examples/tables.json" > report 2> errors || code=$?
 [ "$code" = 1 ]

@@ -29,11 +29,12 @@ These are the ones that neither SPEC.md nor README.md gives.
 - A name that's used has to match its declaration exactly. A name with nothing to see is blank. Two
   declared names differ only in spacing if that's in the spaces around them, or in the kind or
   number of spaces between their words. The invisible characters are Unicode's default ignorable
-  ones, control characters that aren't spaces, and the blank Braille cell.
+  ones, control characters that aren't spaces, and the blank Braille cell. The letters i, I, ı and İ
+  count as one.
 - In a team or a code, letters count with their accents, and letters and digits count in order. One
   with no letter or digit is blank. A digit is 0 to 9 in any script, so "²" and "Ⅱ" aren't digits.
-- An activity needs a group, a group a population, and a file a holder. A `funder_level` of null
-  counts as left out.
+- An activity needs a group, a group a population, and a file a holder. An activity may have no
+  files. A `funder_level` of null counts as left out.
 - A category's level can't be full. A form needs a trigger, and a trigger's lists can't be empty. An
   indirect field has to be in a combination even if it's in another class too. Two combinations may
   have the same fields.
@@ -43,7 +44,8 @@ These are the ones that neither SPEC.md nor README.md gives.
 - A redesign that separates files or cuts links can break up a combination, and one that removes the
   names can remove a combination's field, of any class. A report with no redesigns says so, unless
   the study is exempt or the funder sets its level.
-- A dropped activity's answers include a field that's also identifying or linking, such as genome.
+- A dropped activity's answers include a field that's also identifying or linking, such as genome. A
+  file that had no answers always stays, even if it's empty.
 - If a custodian's name would count as another team's, it gets a number, as in "a new custodian of
   HIV- (2)".
 - In the report, a control character in a name is shown as U+FFFD. A category for another kind of
